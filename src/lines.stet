@@ -1,0 +1,31 @@
+// What the timing sheet and the list of approvals have in common: lines of words, with comments.
+import ./names { Name }
+
+pub data Line { number: Int, words: List<Text> }
+
+// Something wrong in a file. It has no line if it's about the file as a whole.
+pub data Mistake { line: Int?, message: Text }
+
+// Returns the lines that have any words, without their comments.
+pub fn read(text: Str) -> List<Line> {
+  var found = List<Line>()
+  for index, line in text.trim_prefix("\u{feff}").lines() {
+    // A Japanese keyboard types a wide space.
+    plain = line.cut('#').0.replace("\u{3000}", " ")
+    words = plain.words().map(word => Text(word))
+    if not words.is_empty() { found.push(Line { number: index + 1, words }) }
+  }
+
+  found
+}
+
+pub fn Line.mistake(self, message: Str) -> Mistake { Mistake { line: @number, message } }
+
+pub fn Line.name(self, word: Str) -> Name {
+  Name.of(word) else fail @mistake("'{word}' isn't a name: use letters, digits, _ and -")
+}
+
+test "comments, empty lines and a Windows editor's marks are dropped" {
+  expect read("\u{feff}a  b # c\r\n\n# d\n\te\u{3000}f")
+    == [Line { number: 1, words: ["a", "b"] }, Line { number: 4, words: ["e", "f"] }]
+}
