@@ -1,0 +1,29 @@
+// Words what the command tells its user.
+import ./approvals { Approval, approved_batch }
+import ./layout
+import ./names { Name }
+import ./plans { Delivery, Inventory }
+import ./ranges
+import ./sheet { Sheet }
+import ./timeline { Cel }
+
+// Returns a line for each thing that blocks the shot.
+pub fn gaps(sheet: Sheet, approvals: [Approval], found: Inventory) -> List<Text> {
+  var lines = List<Text>()
+  for layer in sheet.layers {
+    for cel, frames in ranges.group(layer.cels.size, at => layer.cels[at]) {
+      if plans.is_missing(approvals, found, layer.name, cel) {
+        reason = why_missing(approvals, layer.name, cel, sheet.format)
+        lines.push("layer {layer.name}, {frames.describe()}: {reason}")
+      }
+    }
+  }
+
+  lines
+}
+
+fn why_missing(approvals: [Approval], layer: Name, cel: Cel, format: Name) -> Text {
+  :drawing(drawing) = cel else return "{layout.blank_path(format)} is missing or empty"
+  batch = approved_batch(approvals, layer, drawing) else return "drawing {drawing} isn't approved"
+  "{layout.drawing_path(Delivery { batch, layer, drawing }, format)} is missing or empty"
+}
