@@ -2,7 +2,7 @@
 import ./approvals { Approval, approved_batch }
 import ./layout
 import ./names { Name }
-import ./plans { Delivery, Inventory }
+import ./plans { Delivery, Inventory, Plan }
 import ./ranges
 import ./sheet { Sheet }
 import ./timeline { Cel }
@@ -26,4 +26,16 @@ fn why_missing(approvals: [Approval], layer: Name, cel: Cel, format: Name) -> Te
   :drawing(drawing) = cel else return "{layout.blank_path(format)} is missing or empty"
   batch = approved_batch(approvals, layer, drawing) else return "drawing {drawing} isn't approved"
   "{layout.drawing_path(Delivery { batch, layer, drawing }, format)} is missing or empty"
+}
+
+pub fn links(plan: Plan) -> List<Text> {
+  var lines = List<Text>()
+  for track in plan.tracks {
+    for at in 0..plan.frames {
+      name = layout.link_name(plan, track, at)
+      lines.push("{layout.frames_folder}/{name} -> {layout.source_path(plan, track, at)}")
+    }
+  }
+
+  lines
 }
