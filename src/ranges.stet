@@ -16,6 +16,8 @@ pub spec fn Ranges.has(self, frame: Int) -> Bool {
   any range in @list { range.first <= frame <= range.last }
 }
 
+pub fn Ranges.is_empty(self) -> Bool { @list.is_empty() }
+
 // Frames have to be added in rising order.
 pub fn Ranges.add(edit self, frame: Int) {
   require if @list.last() is some(latest) { latest.last < frame }

@@ -1,0 +1,91 @@
+// Works out which frames have to be combined again. It compares what's in the pictures, so a
+// drawing that was sent again unchanged costs nothing, and one that was edited in place is noticed.
+import ./names { Name }
+import ./plans { Digest, Plan, Track }
+import ./ranges { Ranges }
+
+// A drawing as the compositor sees it.
+data Ink { layer: Name, digest: Digest }
+
+pub fn frames_to_redo(last: Plan?, next: Plan) -> Ranges {
+  claim every frame: Int {
+    result.has(frame) == (1 <= frame <= next.frames and not can_keep(last, next, frame - 1))
+  }
+
+  var redo = Ranges.new()
+  for at in 0..next.frames {
+    if not can_keep(last, next, at) { redo.add(at + 1) }
+  }
+
+  redo
+}
+
+// Whether the frame that was combined from the last build is still right. `at` is 0 for frame 1.
+fn can_keep(last: Plan?, next: Plan, at: Size) -> Bool {
+  require at < next.frames
+
+  before = last else return false
+  if at >= before.frames { return false }
+  if blank_was_edited(before, next) and (has_blank(before, at) or has_blank(next, at)) {
+    return false
+  }
+
+  stack(before, at) == stack(next, at)
+}
+
+// The drawings in a frame, from the bottom up. A blank adds nothing.
+fn stack(plan: Plan, at: Size) -> List<Ink> {
+  require at < plan.frames
+
+  plan.tracks.filter_map(track => ink(track, at))
+}
+
+fn ink(track: Track, at: Size) -> Ink? {
+  require at < track.cels.size
+
+  :drawing(_, chosen) = track.link(at) else return none
+  Ink { layer: track.name, digest: chosen.digest }
+}
+
+fn has_blank(plan: Plan, at: Size) -> Bool {
+  require at < plan.frames
+
+  plan.tracks.any(track => track.cels[at] is :blank)
+}
+
+fn blank_was_edited(last: Plan, next: Plan) -> Bool {
+  last.blank is some(was) and next.blank is some(now) and was != now
+}
+
+// Each drawing that `one` shows in this frame, `other` shows too, in the same layer.
+spec fn shows_all_of(other: Plan, one: Plan, at: Size) -> Bool {
+  every track in one.tracks {
+    if track.link(at) is :drawing(_, chosen) {
+      any twin in other.tracks {
+        twin.name == track.name
+          and twin.link(at) is :drawing(_, same)
+          and same.digest == chosen.digest
+      }
+    }
+  }
+}
+
+// No frame is left off the list if one of its drawings was added, removed or changed.
+pub proof fn no_stale_frame_is_kept(last: Plan, next: Plan, at: Size) {
+  require at < next.frames
+
+  claim if frames_to_redo(last, next) returns redo and not redo.has(at + 1) {
+    at < last.frames and shows_all_of(last, next, at) and shows_all_of(next, last, at)
+  }
+}
+
+// No frame is listed if all of its links and pictures are as they were.
+pub proof fn no_untouched_frame_is_redone(last: Plan, next: Plan, at: Size) {
+  require at < last.frames, at < next.frames
+  require last.blank == next.blank, last.tracks.size == next.tracks.size
+  require every index, track in next.tracks {
+    track.name == last.tracks[index].name and track.link(at) == last.tracks[index].link(at)
+  }
+
+  claim if frames_to_redo(last, next) returns redo { not redo.has(at + 1) }
+}
