@@ -23,3 +23,8 @@ pub fn source_path(plan: Plan, track: Track, at: Size) -> Text {
   :drawing(drawing, chosen) = track.link(at) else return blank_path(plan.format)
   drawing_path(Delivery { batch: chosen.batch, layer: track.name, drawing }, plan.format)
 }
+
+// What a frame's link holds. It's relative, so that the shot can be moved.
+pub fn link_target(plan: Plan, track: Track, at: Size) -> Text {
+  "../../{source_path(plan, track, at)}"
+}

@@ -1,18 +1,38 @@
 // The command line, the messages and the exit codes.
 import cli
 import io
+import ./frames { Build }
 import ./report
 import ./shot
 
 // Builds a numbered link for every frame of every layer of a shot, from its timing sheet and its
 // approved drawings.
 type Command =
+  | build(shot: cli.File)  // make or update the frames folder
   | links(shot: cli.File)  // list every link that a build would make
 
 Command is cli.Cli
 
 const exit_blocked: u8 = 1
 const exit_trouble: u8 = 2
+
+fn build(path: Path) -> List<Text> {
+  // Nothing is installed but the plan that was just made, so a blocked shot is never built.
+  claim before frames.install(_, made) { shot.read_plan returned made.plan }
+
+  folder = io.Folder.open_to_edit(path)
+  _lock = folder.lock()
+  plan = shot.read_plan(folder)
+  last = frames.read_last(folder)
+  if last?.plan == plan {
+    frames.tidy(folder)
+    return ["Up to date."]
+  }
+
+  number = (last?.number else 0) + 1
+  frames.install(folder, Build { number, plan })
+  ["Made build {number}."]
+}
 
 fn links(path: Path) -> List<Text> {
   claim never uses files except [files.read]
@@ -22,6 +42,7 @@ fn links(path: Path) -> List<Text> {
 
 fn run(command: Command) {
   lines = match command {
+    :build(shot) => build(shot.path())
     :links(shot) => links(shot.path())
   }
 
@@ -44,6 +65,14 @@ fn main() -> u8 {
         place = if bad.mistake.line is some(line) { "{bad.path}:{line}" } else { bad.path }
         complain(exit_trouble, "{place}: {bad.mistake.message}")
       }
+      frames.Strangers(strangers) => complain(
+        exit_trouble,
+        "no build made these, so move them away first\n  {strangers.paths.join("\n  ")}",
+      )
+      frames.BadRecord(bad) => complain(
+        exit_trouble,
+        "{bad.path} is damaged ({bad.reason}). Move its folder away, and build again",
+      )
       io.Error(error) => complain(exit_trouble, error.unquoted())
     }
   }

@@ -1,5 +1,9 @@
 // These tests run the real main on a simulated machine.
-import server/scenarios { CommandResult, remove_file, run_command, write_file }
+import file_details
+import io
+import server/scenarios {
+  CommandResult, main_host, read_file, remove_file, run_command, write_file,
+}
 
 const timing = """
   frames 5
@@ -76,5 +80,93 @@ test "a mistake is reported with its file and line" with scenarios {
     expect run_command("links cut") == refused(2, ["cut/sheet.txt: the sheet has no layers"])
     expect run_command("links other") == refused(2, ["other: no such file or folder"])
     expect run_command("").exit_code == 2
+  })
+}
+
+// What a compositor would see: the contents of each file in a layer's folder, through its link.
+fn pictures(layer: Str) -> Text {
+  main_host().run_function(() => {
+    names = io.list_names("cut/frames/{layer}")
+    paths = names.map(name => file_details.resolve_inside("cut", "frames/{layer}/{name}", :follow))
+    paths.map(path => io.read_text(path)).join(", ")
+  })
+}
+
+fn names_in_shot() -> Text {
+  main_host().run_function(() => io.list_names("cut").join(" "))
+}
+
+fn approve_retake() {
+  write_file("cut/batches/fix/A/2.png", "mouth wide")
+  write_file("cut/approved.txt", "{first_approvals}fix A 2\n")
+}
+
+const first_pictures = "mouth shut, mouth open, mouth shut, mouth open, clear"
+const retake_pictures = "mouth shut, mouth wide, mouth shut, mouth wide, clear"
+
+test "a build links every frame, and the next swaps in a retake" with scenarios {
+  with_shot(() => {
+    can_swap = each(true, false)
+    main_host().edit_disk(disk => disk.supports_swaps = can_swap)
+    expect run_command("build cut").exit_code == 0
+    expect pictures("A") == first_pictures
+    expect run_command("build cut") == printed(["Up to date."])
+
+    approve_retake()
+    expect run_command("build cut").exit_code == 0
+    expect pictures("A") == retake_pictures
+    expect pictures("BG") == "sky, sky, sky, sky, sky"
+    expect read_file("cut/batches/first/A/2.png") == "mouth open"
+    expect names_in_shot() == "approved.txt batches blank.png frames sheet.txt"
+  })
+}
+
+test "a blocked shot keeps its last build" with scenarios {
+  with_shot(() => {
+    expect run_command("build cut").exit_code == 0
+    approve_retake()
+    remove_file("cut/batches/fix/A/2.png")
+    expect run_command("build cut").exit_code == 1
+    expect pictures("A") == first_pictures
+  })
+}
+
+test "a build doesn't destroy a file that someone saved among the links" with scenarios {
+  with_shot(() => {
+    expect run_command("build cut").exit_code == 0
+    approve_retake()
+    path = each("cut/frames/A/0002.png", "cut/frames/A/0006.png", "cut/frames/notes.txt")
+    main_host().run_function(() => {
+      folder = io.Folder.open_to_edit(".")
+      folder.remove(path)
+      folder.save(path, "painted")
+    })
+
+    expect run_command("build cut")
+      == refused(2, ["no build made these, so move them away first", "  {path}"])
+    expect read_file(path) == "painted"
+  })
+}
+
+test "a frames folder of someone else's isn't taken over, but litter is dropped" with scenarios {
+  with_shot(() => {
+    write_file("cut/frames/.DS_Store", "")
+    write_file("cut/frames/mine.png", "painted")
+    expect run_command("build cut")
+      == refused(2, ["no build made these, so move them away first", "  cut/frames/mine.png"])
+    remove_file("cut/frames/mine.png")
+    expect run_command("build cut").exit_code == 0
+  })
+}
+
+test "a damaged record isn't trusted" with scenarios {
+  with_shot(() => {
+    expect run_command("build cut").exit_code == 0
+    record = read_file("cut/frames/.build.json") else panic("it was just built")
+    (was, now) =
+      each(("}", ""), (`"frames":5`, `"frames":6`), (`"sky":`, `"sea":`), (`"BG"`, `".."`))
+    write_file("cut/frames/.build.json", record.replace(was, now))
+    result = run_command("build cut")
+    expect result.exit_code == 2 and result.stderr.contains(".build.json is damaged")
   })
 }

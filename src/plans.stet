@@ -1,4 +1,5 @@
 // Decides which file each frame of each layer links to.
+import json { Json }
 import ./approvals { Approval, approved_batch }
 import ./names { Name }
 import ./sheet { Layer, Sheet }
@@ -33,6 +34,9 @@ pub type Plan {
   pub readonly tracks: List<Track>,
 }
   claim every track in @tracks { track.cels.size == @frames }
+
+pub Track is Json
+pub Plan is Json
 
 // What one frame of one layer links to.
 pub type Link = blank | drawing(Name, Take)

@@ -1,0 +1,107 @@
+// The frames folder: reading the last build from it, and replacing it whole.
+import file_details
+import io
+import json { Json }
+import system
+import ./layout { frames_folder }
+import ./plans { Plan }
+
+const record_file = ".build.json"
+
+// A new build is made here. It's beside the frames folder, so the same links work in both.
+const staging_folder = ".frames.new"
+
+// Where the last build waits between two renames, on a disk that can't swap folders.
+const aside_folder = ".frames.old"
+
+// File browsers leave these behind, and nobody will miss them.
+const litter: List<Text> = [".DS_Store", "Thumbs.db"]
+
+pub data Build { number: Int, plan: Plan }
+Build is Json { is_saved = true }
+
+// Things in the frames folder that no build made, and that a build would destroy.
+pub data Strangers { paths: List<Text> }
+pub data BadRecord { path: Text, reason: Text }
+
+pub fn read_last(shot: io.Folder) -> Build? {
+  name = if shot.exists(frames_folder) { frames_folder } else { aside_folder }
+  if not shot.exists(name) { return none }
+
+  folder = shot.subfolder(name)
+  last = read_record(folder)
+  refuse_strangers(folder, last)
+  last
+}
+
+fn read_record(folder: io.Folder) -> Build? {
+  saved = folder.read(record_file) catch io.Error { reason: :missing, .. } { return none }
+  json.decode_saved<Build>(saved) catch e {
+    fail BadRecord { path: folder.name_of(record_file), reason: "{e}" }
+  }
+}
+
+fn refuse_strangers(folder: io.Folder, last: Build?) {
+  var made = Map<Text, system.FileKind>()
+  if last is some(build) {
+    made[record_file] = :file
+    for track in build.plan.tracks {
+      made[track.name] = :folder
+      for at in 0..build.plan.frames { made[layout.link_name(build.plan, track, at)] = :link }
+    }
+  }
+
+  var paths = List<Text>()
+  for entry in folder.walk(enter: name => made.get(name) == :folder) {
+    if made.get(entry.name) != entry.stat.kind and not is_litter(entry) {
+      paths.push(folder.name_of(entry.name))
+    }
+  }
+
+  if not paths.is_empty() { fail Strangers { paths } }
+}
+
+fn is_litter(entry: io.Entry) -> Bool {
+  entry.stat.kind is :file and litter.has(entry.name.split('/').last() else entry.name)
+}
+
+// Replaces the frames folder, whole or not at all. The caller has to hold the shot's lock.
+pub fn install(shot: io.Folder, build: Build) {
+  tidy(shot)
+  stage(shot, build)
+  if not shot.exists(frames_folder) {
+    shot.rename(staging_folder, frames_folder)
+  } else if not shot.swap(staging_folder, frames_folder) {
+    shot.rename(frames_folder, aside_folder)
+    shot.rename(staging_folder, frames_folder)
+  }
+
+  tidy(shot)
+}
+
+fn stage(shot: io.Folder, build: Build) {
+  plan = build.plan
+  for track in plan.tracks {
+    shot.make_folders("{staging_folder}/{track.name}", durable: false)
+    for at in 0..plan.frames {
+      link = "{staging_folder}/{layout.link_name(plan, track, at)}"
+      file_details.make_symlink_below(shot, link, layout.link_target(plan, track, at))
+    }
+  }
+
+  shot.save("{staging_folder}/{record_file}", json.encode(build), durable: false)
+  shot.sync_tree(staging_folder)
+}
+
+// Clears up after a build, even one that was cut short, and makes sure that the frames folder will
+// survive a power cut. The caller has to hold the shot's lock.
+pub fn tidy(shot: io.Folder) {
+  shot.sync()
+  shot.remove_tree(staging_folder)
+  if not shot.exists(aside_folder) { return }
+  if not shot.exists(frames_folder) { return shot.rename(aside_folder, frames_folder) }
+
+  // It's renamed first, so that a half-removed folder is never taken for the last build.
+  shot.rename(aside_folder, staging_folder)
+  shot.remove_tree(staging_folder)
+}
