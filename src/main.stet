@@ -1,13 +1,14 @@
 // The command line, the messages and the exit codes.
 import cli
 import io
-import ./frames { Build }
-import ./report
+import ./commands
+import ./frames
 import ./shot
 
 // Builds a numbered link for every frame of every layer of a shot, from its timing sheet and its
 // approved drawings.
 type Command =
+  | plan(shot: cli.File)   // preview the changes, and the frames to combine again
   | build(shot: cli.File)  // make or update the frames folder
   | links(shot: cli.File)  // list every link that a build would make
 
@@ -16,34 +17,11 @@ Command is cli.Cli
 const exit_blocked: u8 = 1
 const exit_trouble: u8 = 2
 
-fn build(path: Path) -> List<Text> {
-  // Nothing is installed but the plan that was just made, so a blocked shot is never built.
-  claim before frames.install(_, made) { shot.read_plan returned made.plan }
-
-  folder = io.Folder.open_to_edit(path)
-  _lock = folder.lock()
-  plan = shot.read_plan(folder)
-  last = frames.read_last(folder)
-  if last?.plan == plan {
-    frames.tidy(folder)
-    return ["Up to date."]
-  }
-
-  number = (last?.number else 0) + 1
-  frames.install(folder, Build { number, plan })
-  ["Made build {number}."]
-}
-
-fn links(path: Path) -> List<Text> {
-  claim never uses files except [files.read]
-
-  report.links(shot.read_plan(io.Folder.open_to_read(path)))
-}
-
 fn run(command: Command) {
   lines = match command {
-    :build(shot) => build(shot.path())
-    :links(shot) => links(shot.path())
+    :plan(shot) => commands.preview(shot.path())
+    :build(shot) => commands.build(shot.path())
+    :links(shot) => commands.links(shot.path())
   }
 
   for line in lines { Console.print(line) }

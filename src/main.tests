@@ -170,3 +170,33 @@ test "a damaged record isn't trusted" with scenarios {
     expect result.exit_code == 2 and result.stderr.contains(".build.json is damaged")
   })
 }
+
+test "a preview changes nothing, and says what the build then does" with scenarios {
+  with_shot(() => {
+    expect run_command("plan cut") == printed([
+      "layer BG, frames 1-5: add batches/first/BG/sky.png",
+      "layer A, frames 1, 3: add batches/first/A/1.png",
+      "layer A, frames 2, 4: add batches/first/A/2.png",
+      "layer A, frame 5: add blank.png",
+      "Combine: frames 1-5",
+    ])
+    expect names_in_shot() == "approved.txt batches blank.png sheet.txt"
+    expect run_command("build cut").exit_code == 0
+
+    approve_retake()
+    change = "layer A, frames 2, 4: batches/fix/A/2.png replaces batches/first/A/2.png"
+    expect run_command("plan cut") == printed([change, "Combine: frames 2, 4"])
+    expect pictures("A") == first_pictures
+    expect run_command("build cut") == printed([change, "Combine: frames 2, 4", "Made build 2."])
+    expect run_command("plan cut") == printed(["Up to date."])
+  })
+}
+
+test "a shorter shot leaves no links behind" with scenarios {
+  with_shot(() => {
+    expect run_command("build cut").exit_code == 0
+    write_file("cut/sheet.txt", "frames 1\nlayer BG\nsky for 1\nlayer A\n1 for 1")
+    expect run_command("build cut").stdout.contains("Combine: nothing\nDiscard: frames 2-5\n")
+    expect pictures("A") == "mouth shut" and pictures("BG") == "sky"
+  })
+}

@@ -38,6 +38,12 @@ pub fn Ranges.describe(self) -> Text {
   "{noun} {@list.map(range => describe_range(range)).join(", ")}"
 }
 
+pub fn describe_span(first: Int, last: Int) -> Text {
+  require first <= last
+
+  Ranges { list: [Range { first, last }] }.describe()
+}
+
 fn describe_range(range: Range) -> Text {
   if range.first == range.last { "{range.first}" } else { "{range.first}-{range.last}" }
 }

@@ -1,9 +1,10 @@
 // Words what the command tells its user.
 import ./approvals { Approval, approved_batch }
+import ./changes
 import ./layout
 import ./names { Name }
 import ./plans { Delivery, Inventory, Plan }
-import ./ranges
+import ./ranges { Ranges }
 import ./sheet { Sheet }
 import ./timeline { Cel }
 
@@ -35,6 +36,20 @@ pub fn links(plan: Plan) -> List<Text> {
       name = layout.link_name(plan, track, at)
       lines.push("{layout.frames_folder}/{name} -> {layout.source_path(plan, track, at)}")
     }
+  }
+
+  lines
+}
+
+// What a build changes, and what's then to be done.
+pub fn summary(last: Plan?, next: Plan, redo: Ranges) -> List<Text> {
+  changes.describe(last, next) + work(last, next, redo)
+}
+
+fn work(last: Plan?, next: Plan, redo: Ranges) -> List<Text> {
+  var lines: List<Text> = ["Combine: {if redo.is_empty() { "nothing" } else { redo.describe() }}"]
+  if last is some(before) and before.frames > next.frames {
+    lines.push("Discard: {ranges.describe_span(next.frames + 1, before.frames)}")
   }
 
   lines

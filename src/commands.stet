@@ -1,0 +1,44 @@
+// The commands. Each takes a shot's folder, and returns the lines to print.
+import io
+import ./frames { Build }
+import ./redo
+import ./report
+import ./shot
+
+const up_to_date = "Up to date."
+
+pub fn preview(path: Path) -> List<Text> {
+  claim never uses files except [files.read, io.Folder.lock]
+
+  folder = io.Folder.open_to_read(path)
+  _lock = folder.lock(shared: true)
+  plan = shot.read_plan(folder)
+  last = frames.read_last(folder)
+  if last?.plan == plan { return [up_to_date] }
+
+  report.summary(last?.plan, plan, redo.frames_to_redo(last?.plan, plan))
+}
+
+pub fn build(path: Path) -> List<Text> {
+  // Nothing is installed but the plan that was just made, so a blocked shot is never built.
+  claim before frames.install(_, made) { shot.read_plan returned made.plan }
+
+  folder = io.Folder.open_to_edit(path)
+  _lock = folder.lock()
+  plan = shot.read_plan(folder)
+  last = frames.read_last(folder)
+  if last?.plan == plan {
+    frames.tidy(folder)
+    return [up_to_date]
+  }
+
+  number = (last?.number else 0) + 1
+  frames.install(folder, Build { number, plan })
+  report.summary(last?.plan, plan, redo.frames_to_redo(last?.plan, plan)) + ["Made build {number}."]
+}
+
+pub fn links(path: Path) -> List<Text> {
+  claim never uses files except [files.read]
+
+  report.links(shot.read_plan(io.Folder.open_to_read(path)))
+}
