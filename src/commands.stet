@@ -1,7 +1,6 @@
 // The commands. Each takes a shot's folder, and returns the lines to print.
 import io
 import ./frames { Build }
-import ./redo
 import ./report
 import ./shot
 
@@ -13,10 +12,10 @@ pub fn preview(path: Path) -> List<Text> {
   folder = io.Folder.open_to_read(path)
   _lock = folder.lock(shared: true)
   plan = shot.read_plan(folder)
-  last = frames.read_last(folder)
-  if last?.plan == plan { return [up_to_date] }
+  built = frames.inspect(folder)
+  if built.is_up_to_date(plan) { return [up_to_date] }
 
-  report.summary(last?.plan, plan, redo.frames_to_redo(last?.plan, plan))
+  report.summary(built, plan)
 }
 
 pub fn build(path: Path) -> List<Text> {
@@ -26,15 +25,15 @@ pub fn build(path: Path) -> List<Text> {
   folder = io.Folder.open_to_edit(path)
   _lock = folder.lock()
   plan = shot.read_plan(folder)
-  last = frames.read_last(folder)
-  if last?.plan == plan {
+  built = frames.inspect(folder)
+  if built.is_up_to_date(plan) {
     frames.tidy(folder)
     return [up_to_date]
   }
 
-  number = (last?.number else 0) + 1
+  number = (built.last?.number else 0) + 1
   frames.install(folder, Build { number, plan })
-  report.summary(last?.plan, plan, redo.frames_to_redo(last?.plan, plan)) + ["Made build {number}."]
+  report.summary(built, plan) + ["Made build {number}."]
 }
 
 pub fn links(path: Path) -> List<Text> {

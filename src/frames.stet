@@ -20,18 +20,26 @@ const litter: List<Text> = [".DS_Store", "Thumbs.db"]
 pub data Build { number: Int, plan: Plan }
 Build is Json { is_saved = true }
 
+// A link that the last build made, and that has since been removed or pointed elsewhere.
+pub data BrokenLink { name: Text, frame: Int }
+
+// What's in the frames folder.
+pub data Built { last: Build?, broken: List<BrokenLink> = [] }
+
+pub fn Built.is_up_to_date(self, plan: Plan) -> Bool { @last?.plan == plan and @broken.is_empty() }
+
 // Things in the frames folder that no build made, and that a build would destroy.
 pub data Strangers { paths: List<Text> }
 pub data BadRecord { path: Text, reason: Text }
 
-pub fn read_last(shot: io.Folder) -> Build? {
+pub fn inspect(shot: io.Folder) -> Built {
   name = if shot.exists(frames_folder) { frames_folder } else { aside_folder }
-  if not shot.exists(name) { return none }
+  if not shot.exists(name) { return Built { last: none } }
 
   folder = shot.subfolder(name)
   last = read_record(folder)
   refuse_strangers(folder, last)
-  last
+  Built { last, broken: if last is some(build) { broken_links(folder, build.plan) } else { [] } }
 }
 
 fn read_record(folder: io.Folder) -> Build? {
@@ -63,6 +71,24 @@ fn refuse_strangers(folder: io.Folder, last: Build?) {
 
 fn is_litter(entry: io.Entry) -> Bool {
   entry.stat.kind is :file and litter.has(entry.name.split('/').last() else entry.name)
+}
+
+fn broken_links(folder: io.Folder, plan: Plan) -> List<BrokenLink> {
+  var broken = List<BrokenLink>()
+  for track in plan.tracks {
+    for at in 0..plan.frames {
+      name = layout.link_name(plan, track, at)
+      target = file_details.link_target_in(folder, name) catch io.Error { reason: :missing, .. } {
+        []
+      }
+
+      if target != layout.link_target(plan, track, at).bytes {
+        broken.push(BrokenLink { name, frame: at + 1 })
+      }
+    }
+  }
+
+  broken
 }
 
 // Replaces the frames folder, whole or not at all. The caller has to hold the shot's lock.

@@ -200,3 +200,23 @@ test "a shorter shot leaves no links behind" with scenarios {
     expect pictures("A") == "mouth shut" and pictures("BG") == "sky"
   })
 }
+
+test "a link that was removed or pointed elsewhere is mended, and its frame redone" with scenarios {
+  with_shot(() => {
+    expect run_command("build cut").exit_code == 0
+    main_host().run_function(() => {
+      cut = io.Folder.open_to_edit("cut")
+      cut.remove("frames/A/0001.png")
+      cut.remove("frames/A/0004.png")
+      file_details.make_symlink_below(cut, "frames/A/0004.png", "../../blank.png")
+    })
+
+    expect run_command("build cut") == printed([
+      "frames/A/0001.png was removed or changed by hand",
+      "frames/A/0004.png was removed or changed by hand",
+      "Combine: frames 1, 4",
+      "Made build 2.",
+    ])
+    expect pictures("A") == first_pictures
+  })
+}

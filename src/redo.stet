@@ -7,14 +7,17 @@ import ./ranges { Ranges }
 // A drawing as the compositor sees it.
 data Ink { layer: Name, digest: Digest }
 
-pub fn frames_to_redo(last: Plan?, next: Plan) -> Ranges {
+// `broken` has the frames with a link that's no longer as the last build left it. They may have
+// been combined from the wrong picture.
+pub fn frames_to_redo(last: Plan?, next: Plan, broken: Set<Int>) -> Ranges {
   claim every frame: Int {
-    result.has(frame) == (1 <= frame <= next.frames and not can_keep(last, next, frame - 1))
+    result.has(frame)
+      == (1 <= frame <= next.frames and (broken.has(frame) or not can_keep(last, next, frame - 1)))
   }
 
   var redo = Ranges.new()
   for at in 0..next.frames {
-    if not can_keep(last, next, at) { redo.add(at + 1) }
+    if broken.has(at + 1) or not can_keep(last, next, at) { redo.add(at + 1) }
   }
 
   redo
@@ -71,21 +74,21 @@ spec fn shows_all_of(other: Plan, one: Plan, at: Size) -> Bool {
 }
 
 // No frame is left off the list if one of its drawings was added, removed or changed.
-pub proof fn no_stale_frame_is_kept(last: Plan, next: Plan, at: Size) {
+pub proof fn no_stale_frame_is_kept(last: Plan, next: Plan, broken: Set<Int>, at: Size) {
   require at < next.frames
 
-  claim if frames_to_redo(last, next) returns redo and not redo.has(at + 1) {
+  claim if frames_to_redo(last, next, broken) returns redo and not redo.has(at + 1) {
     at < last.frames and shows_all_of(last, next, at) and shows_all_of(next, last, at)
   }
 }
 
 // No frame is listed if all of its links and pictures are as they were.
-pub proof fn no_untouched_frame_is_redone(last: Plan, next: Plan, at: Size) {
-  require at < last.frames, at < next.frames
+pub proof fn no_untouched_frame_is_redone(last: Plan, next: Plan, broken: Set<Int>, at: Size) {
+  require at < last.frames, at < next.frames, not broken.has(at + 1)
   require last.blank == next.blank, last.tracks.size == next.tracks.size
   require every index, track in next.tracks {
     track.name == last.tracks[index].name and track.link(at) == last.tracks[index].link(at)
   }
 
-  claim if frames_to_redo(last, next) returns redo { not redo.has(at + 1) }
+  claim if frames_to_redo(last, next, broken) returns redo { not redo.has(at + 1) }
 }

@@ -1,7 +1,7 @@
 import ./samples { plan_of }
 
 fn listed(last: Plan?, next: Plan) -> Text {
-  redo = frames_to_redo(last, next)
+  redo = frames_to_redo(last, next, Set())
   if redo.is_empty() { "none" } else { redo.describe() }
 }
 

@@ -1,10 +1,12 @@
 // Words what the command tells its user.
 import ./approvals { Approval, approved_batch }
 import ./changes
+import ./frames { Built }
 import ./layout
 import ./names { Name }
 import ./plans { Delivery, Inventory, Plan }
-import ./ranges { Ranges }
+import ./ranges
+import ./redo
 import ./sheet { Sheet }
 import ./timeline { Cel }
 
@@ -42,14 +44,18 @@ pub fn links(plan: Plan) -> List<Text> {
 }
 
 // What a build changes, and what's then to be done.
-pub fn summary(last: Plan?, next: Plan, redo: Ranges) -> List<Text> {
-  changes.describe(last, next) + work(last, next, redo)
+pub fn summary(built: Built, next: Plan) -> List<Text> {
+  mends =
+    built.broken.map(link => "{layout.frames_folder}/{link.name} was removed or changed by hand")
+  changes.describe(built.last?.plan, next) + mends + work(built, next)
 }
 
-fn work(last: Plan?, next: Plan, redo: Ranges) -> List<Text> {
-  var lines: List<Text> = ["Combine: {if redo.is_empty() { "nothing" } else { redo.describe() }}"]
-  if last is some(before) and before.frames > next.frames {
-    lines.push("Discard: {ranges.describe_span(next.frames + 1, before.frames)}")
+fn work(built: Built, next: Plan) -> List<Text> {
+  broken = Set.of(built.broken.map(link => link.frame))
+  stale = redo.frames_to_redo(built.last?.plan, next, broken)
+  var lines: List<Text> = ["Combine: {if stale.is_empty() { "nothing" } else { stale.describe() }}"]
+  if built.last is some(last) and last.plan.frames > next.frames {
+    lines.push("Discard: {ranges.describe_span(next.frames + 1, last.plan.frames)}")
   }
 
   lines
