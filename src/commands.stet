@@ -20,7 +20,7 @@ pub fn preview(path: Path) -> List<Text> {
 
 pub fn build(path: Path) -> List<Text> {
   // Nothing is installed but the plan that was just made, so a blocked shot is never built.
-  claim before frames.install(_, made) { shot.read_plan returned made.plan }
+  claim before frames.install(_, made, _) { shot.read_plan returned made.plan }
 
   folder = io.Folder.open_to_edit(path)
   _lock = folder.lock()
@@ -32,7 +32,8 @@ pub fn build(path: Path) -> List<Text> {
   }
 
   number = (built.last?.number else 0) + 1
-  frames.install(folder, Build { number, plan })
+  log = concat([built.log, report.log_entry(number, built, plan)])
+  frames.install(folder, Build { number, plan }, log)
   report.summary(built, plan) + ["Made build {number}."]
 }
 

@@ -8,6 +8,9 @@ import ./plans { Plan }
 
 const record_file = ".build.json"
 
+// Each build adds its frames to combine, so that the list outlives the terminal and the next build.
+const log_file = "redo.txt"
+
 // A new build is made here. It's beside the frames folder, so the same links work in both.
 const staging_folder = ".frames.new"
 
@@ -24,7 +27,7 @@ Build is Json { is_saved = true }
 pub data BrokenLink { name: Text, frame: Int }
 
 // What's in the frames folder.
-pub data Built { last: Build?, broken: List<BrokenLink> = [] }
+pub data Built { last: Build?, broken: List<BrokenLink> = [], log: List<u8> = [] }
 
 pub fn Built.is_up_to_date(self, plan: Plan) -> Bool { @last?.plan == plan and @broken.is_empty() }
 
@@ -39,7 +42,9 @@ pub fn inspect(shot: io.Folder) -> Built {
   folder = shot.subfolder(name)
   last = read_record(folder)
   refuse_strangers(folder, last)
-  Built { last, broken: if last is some(build) { broken_links(folder, build.plan) } else { [] } }
+  build = last else return Built { last: none }
+  log = folder.read(log_file) catch io.Error { reason: :missing, .. } { [] }
+  Built { last: build, broken: broken_links(folder, build.plan), log }
 }
 
 fn read_record(folder: io.Folder) -> Build? {
@@ -53,6 +58,7 @@ fn refuse_strangers(folder: io.Folder, last: Build?) {
   var made = Map<Text, system.FileKind>()
   if last is some(build) {
     made[record_file] = :file
+    made[log_file] = :file
     for track in build.plan.tracks {
       made[track.name] = :folder
       for at in 0..build.plan.frames { made[layout.link_name(build.plan, track, at)] = :link }
@@ -92,9 +98,9 @@ fn broken_links(folder: io.Folder, plan: Plan) -> List<BrokenLink> {
 }
 
 // Replaces the frames folder, whole or not at all. The caller has to hold the shot's lock.
-pub fn install(shot: io.Folder, build: Build) {
+pub fn install(shot: io.Folder, build: Build, log: [u8]) {
   tidy(shot)
-  stage(shot, build)
+  stage(shot, build, log)
   if not shot.exists(frames_folder) {
     shot.rename(staging_folder, frames_folder)
   } else if not shot.swap(staging_folder, frames_folder) {
@@ -105,7 +111,7 @@ pub fn install(shot: io.Folder, build: Build) {
   tidy(shot)
 }
 
-fn stage(shot: io.Folder, build: Build) {
+fn stage(shot: io.Folder, build: Build, log: [u8]) {
   plan = build.plan
   for track in plan.tracks {
     shot.make_folders("{staging_folder}/{track.name}", durable: false)
@@ -116,6 +122,7 @@ fn stage(shot: io.Folder, build: Build) {
   }
 
   shot.save("{staging_folder}/{record_file}", json.encode(build), durable: false)
+  shot.save("{staging_folder}/{log_file}", log, durable: false)
   shot.sync_tree(staging_folder)
 }
 

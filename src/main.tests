@@ -220,3 +220,14 @@ test "a link that was removed or pointed elsewhere is mended, and its frame redo
     expect pictures("A") == first_pictures
   })
 }
+
+test "each build's frames to combine are kept beside the links" with scenarios {
+  with_shot(() => {
+    expect run_command("build cut").exit_code == 0
+    approve_retake()
+    expect run_command("build cut").exit_code == 0
+    expect run_command("build cut") == printed(["Up to date."])
+    expect read_file("cut/frames/redo.txt")
+      == "Build 1\n  Combine: frames 1-5\nBuild 2\n  Combine: frames 2, 4\n"
+  })
+}

@@ -50,6 +50,10 @@ pub fn summary(built: Built, next: Plan) -> List<Text> {
   changes.describe(built.last?.plan, next) + mends + work(built, next)
 }
 
+pub fn log_entry(number: Int, built: Built, next: Plan) -> Text {
+  "Build {number}\n  {work(built, next).join("\n  ")}\n"
+}
+
 fn work(built: Built, next: Plan) -> List<Text> {
   broken = Set.of(built.broken.map(link => link.frame))
   stale = redo.frames_to_redo(built.last?.plan, next, broken)
