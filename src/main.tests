@@ -2,7 +2,8 @@
 import file_details
 import io
 import server/scenarios {
-  CommandResult, main_host, read_file, remove_file, run_command, write_file,
+  CommandResult, check_all_or_nothing, check_concurrent, main_host, read_file, remove_file,
+  run_command, write_file,
 }
 
 const timing = """
@@ -229,5 +230,29 @@ test "each build's frames to combine are kept beside the links" with scenarios {
     expect run_command("build cut") == printed(["Up to date."])
     expect read_file("cut/frames/redo.txt")
       == "Build 1\n  Combine: frames 1-5\nBuild 2\n  Combine: frames 2, 4\n"
+  })
+}
+
+// `plan` shows the state, since it reads the record and checks every link against it.
+test "whatever fails, a first build is made whole or not at all" with scenarios {
+  with_shot(() => check_all_or_nothing("build cut", reads: ["plan cut"]))
+}
+
+test "whatever fails, a retake is swapped in whole or not at all" with scenarios {
+  with_shot(() => {
+    can_swap = each(true, false)
+    main_host().edit_disk(disk => disk.supports_swaps = can_swap)
+    expect run_command("build cut").exit_code == 0
+    approve_retake()
+    check_all_or_nothing("build cut", reads: ["plan cut"])
+  })
+}
+
+test "two commands at once act as if one ran after the other" with scenarios {
+  with_shot(() => {
+    expect run_command("build cut").exit_code == 0
+    approve_retake()
+    (first, second) = each(("build", "build"), ("build", "plan"), ("plan", "build"))
+    check_concurrent("{first} cut", "{second} cut", reads: ["plan cut"])
   })
 }
