@@ -18,6 +18,13 @@ pub fn Pick.has(self, drawing: Name) -> Bool {
   }
 }
 
+pub fn Pick.describe(self) -> Text {
+  match self {
+    :one(name) => name
+    :range(first, last, width) => "{first.zero_pad(width)}..{last.zero_pad(width)}"
+  }
+}
+
 pub fn Approval.covers(self, layer: Name, drawing: Name) -> Bool {
   @layer == layer and @picks.any(pick => pick.has(drawing))
 }

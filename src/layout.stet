@@ -13,6 +13,13 @@ pub fn drawing_path(delivery: Delivery, format: Name) -> Text {
   "{batches_folder}/{delivery.batch}/{delivery.layer}/{delivery.drawing}.{format}"
 }
 
+// The reverse of `drawing_path`.
+pub fn delivery_at(path: Str, format: Name) -> Delivery? {
+  inner = try (try path.strip_prefix("{batches_folder}/")).strip_suffix(".{format}")
+  [batch, layer, drawing] = inner.split('/').list() else return none
+  Delivery { batch: try Name.of(batch), layer: try Name.of(layer), drawing: try Name.of(drawing) }
+}
+
 // The name of a frame's link in the frames folder. `at` is 0 for frame 1.
 pub fn link_name(plan: Plan, track: Track, at: Size) -> Text {
   "{track.name}/{(at + 1).zero_pad(4)}.{plan.format}"

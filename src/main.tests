@@ -256,3 +256,31 @@ test "two commands at once act as if one ran after the other" with scenarios {
     check_concurrent("{first} cut", "{second} cut", reads: ["plan cut"])
   })
 }
+
+test "a retake that isn't approved, or is approved under the wrong name, is pointed out"
+    with scenarios {
+  with_shot(() => {
+    expect run_command("build cut").exit_code == 0
+    for file in ["A/2.png", "A/3.png", "A/2.txt", "C/2.png", "memo.txt"] {
+      write_file("cut/batches/fix/{file}", "new")
+    }
+
+    write_file("cut/approved.txt", "{first_approvals}fix a 2\nfix A 01..02\n")
+    expect run_command("{each("plan", "build")} cut") == printed([
+      "Note: approved.txt:3: no frame uses a 2",
+      "Note: approved.txt:4: no frame uses A 01..02",
+      "Note: batches/fix/A/2.png isn't approved",
+      "Up to date.",
+    ])
+  })
+}
+
+test "a batch that can't be listed doesn't stop a shot that doesn't need it" with scenarios {
+  with_shot(() => {
+    write_file("cut/batches/fix/A/2.png", "new")
+    main_host().run_function(() => file_details.chmod("cut/batches/fix", 0))
+    result = run_command("build cut")
+    expect result.exit_code == 0
+    expect result.stdout.starts_with("Note: cut/batches/fix: access is denied\n")
+  })
+}

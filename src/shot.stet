@@ -1,18 +1,23 @@
 // Reads a shot's folder, and makes its plan. Nothing here writes.
 import codec
 import io
+import printf
 import sha256 { Sha256 }
 import ./approvals { Approval, approved_batch }
 import ./layout
 import ./lines { Mistake }
+import ./notices
 import ./plans { Delivery, Digest, Inventory, Plan }
 import ./report
 import ./sheet { Sheet }
 
+// A shot that isn't blocked.
+pub data Shot { approvals: List<Approval>, plan: Plan }
+
 pub data BadFile { path: Text, mistake: Mistake }
 pub data Blocked { reasons: List<Text> }
 
-pub fn read_plan(folder: io.Folder) -> Plan {
+pub fn read(folder: io.Folder) -> Shot {
   timing = sheet.parse(folder.read_text(layout.sheet_file)) catch Mistake(mistake) {
     fail BadFile { path: folder.name_of(layout.sheet_file), mistake }
   }
@@ -22,8 +27,24 @@ pub fn read_plan(folder: io.Folder) -> Plan {
   }
 
   found = take_inventory(folder, timing, approved)
-  plans.plan(timing, approved, found)
+  plan = plans.plan(timing, approved, found)
     else fail Blocked { reasons: report.gaps(timing, approved, found) }
+  Shot { approvals: approved, plan }
+}
+
+// A batch that can't be listed, perhaps because it's still arriving, only gets a notice too.
+pub fn Shot.notices(self, folder: io.Folder) -> List<Text> {
+  var unread = List<Text>()
+  entries = folder.walk(
+    layout.batches_folder,
+    enter: below => below.count("/") < 2,
+    on_failure: (_, error) => unread.push("Note: {error.unquoted()}"),
+  ) catch io.Error { reason: :missing, .. } {
+    []
+  }
+
+  delivered = entries.map(entry => "{layout.batches_folder}/{entry.name}")
+  notices.all(@plan, @approvals, delivered) + unread.map(text => printf.replace_control_chars(text))
 }
 
 // Looks for just the pictures that the sheet uses, and reads each once.
