@@ -33,6 +33,7 @@ pub type Plan {
   pub readonly blank: Digest?,
   pub readonly tracks: List<Track>,
 }
+  claim not @tracks.is_empty()
   claim every track in @tracks { track.cels.size == @frames }
 
 pub Track is Json

@@ -11,6 +11,7 @@ pub type Sheet {
   pub readonly format: Name,         // the extension of every picture
   pub readonly layers: List<Layer>,  // from the bottom of the stack to the top
 }
+  claim not @layers.is_empty()
   claim every layer in @layers { layer.cels.size == @frames }
 
 // A layer whose lines are still being read.
