@@ -284,3 +284,140 @@ test "a batch that can't be listed doesn't stop a shot that doesn't need it" wit
     expect result.stdout.starts_with("Note: cut/batches/fix: access is denied\n")
   })
 }
+
+// A model of a studio, written from the spec. It has two layers, whose drawings are 1 and 2, and 0
+// stands for a blank.
+type Index = Int where 0 <= it <= 1
+type Drawing = Int where 1 <= it <= 2
+type Exposure = Int where 0 <= it <= 2
+type Batch = first | fix
+type Paint = red | blue
+
+type Event =
+  | deliver(Batch, Index, Drawing, Paint)
+  | lose(Batch, Index, Drawing)
+  | approve(Batch, Index, Drawing)
+  | retime(Frames)
+  | restack
+
+type Frames = List<(Exposure, Exposure)> where 1 <= it.size <= 4
+type Events = List<Event> where it.size <= 8
+
+data Studio {
+  frames: List<(Exposure, Exposure)> = [(1, 0), (2, 1), (1, 2)],
+  order: List<Index> = [0, 1],
+  approved: Map<(Int, Int), Batch> = Map(),
+  approval_lines: Text = "",
+  files: Map<Text, Text> = Map(),
+}
+
+fn file_of(batch: Batch, layer: Int, drawing: Int) -> Text {
+  "cut/batches/{batch.name}/L{layer}/{drawing}.png"
+}
+
+fn Studio.exposures(self, layer: Int) -> List<Int> {
+  @frames.map(frame => if layer == 0 { Int(frame.0) } else { Int(frame.1) })
+}
+
+// Applies an event to the model and to the disk.
+fn Studio.apply(edit self, event: Event) {
+  match event {
+    :deliver(batch, layer, drawing, paint) => {
+      @files[file_of(batch, layer, drawing)] = paint.name
+      write_file(file_of(batch, layer, drawing), paint.name)
+    }
+    :lose(batch, layer, drawing) => if @files.swap_remove(file_of(batch, layer, drawing))
+        is not none {
+      remove_file(file_of(batch, layer, drawing))
+    }
+    :approve(batch, layer, drawing) => {
+      @approved[(layer, drawing)] = batch
+      @approval_lines.add("{batch.name} L{layer} {drawing}\n")
+    }
+    :retime(frames) => @frames = frames
+    :restack => @order.reverse()
+  }
+
+  var text = "frames {@frames.size}\n"
+  for layer in @order {
+    text.add("layer L{layer}\n")
+    for shown in @exposures(layer) {
+      text.add(if shown == 0 { "blank for 1\n" } else { "{shown} for 1\n" })
+    }
+  }
+
+  write_file("cut/sheet.txt", text)
+  write_file("cut/approved.txt", @approval_lines)
+}
+
+// What each layer should show in each frame, or none if a drawing is missing.
+fn Studio.wanted(self) -> Map<Int, List<Text>>? {
+  var layers = Map<Int, List<Text>>()
+  for layer in @order {
+    for shown in @exposures(layer) {
+      paint = if shown == 0 {
+        "clear"
+      } else {
+        try @files.get(file_of(try @approved.get((layer, shown)), layer, shown))
+      }
+
+      layers.get_or_insert(layer, []).push(paint)
+    }
+  }
+
+  layers
+}
+
+fn combine(layers: Map<Int, List<Text>>, at: Int) -> Text {
+  layers
+    .map((layer, paints) => if paints[at] == "clear" { "" } else { "{layer}{paints[at]}" })
+    .join("")
+}
+
+fn links_on_disk() -> List<(Text, List<u8>)> {
+  main_host().run_function(() => {
+    cut = io.Folder.open_to_read("cut")
+    links = cut.walk(enter: _ => true).filter(entry => entry.stat.kind is :link)
+    links.map(link => (link.name, file_details.link_target_in(cut, link.name)))
+  })
+}
+
+// Reads the numbers in a line such as "Combine: frames 1, 3-4".
+fn frames_listed(output: Str) -> List<Int> {
+  line = output.lines().first_where(line => line.starts_with("Combine: frame")) else return []
+  line.replace(",", "").words().list()[2..].flat_map(word => {
+    ends = word.split('-').map(end => end.to_int() else panic("not a frame"))
+    List.filled_by(ends[ends.size - 1] - ends[0] + 1, step => ends[0] + step)
+  })
+}
+
+test "a build after each event agrees with a model that combines every frame" (events: Events)
+    with scenarios {
+  with_shot(() => {
+    var studio = Studio {}, film = List<Text>()
+    for layer in 0..2 {
+      for drawing in 1..=2 {
+        studio.apply(:deliver(:first, layer, drawing, :red))
+        studio.apply(:deliver(:fix, layer, drawing, :blue))
+        studio.apply(:approve(:first, layer, drawing))
+      }
+    }
+
+    for event in [Event.restack] + events {
+      studio.apply(event)
+      links_before = links_on_disk()
+      result = run_command("build cut")
+      if studio.wanted() is some(layers) {
+        next = List.filled_by(studio.frames.size, at => combine(layers, at))
+        numbers = List.filled_by(next.size, at => at + 1)
+        expect result.exit_code == 0
+        expect frames_listed(result.stdout) == numbers.filter(n => film.get(n - 1) != next[n - 1])
+        for layer, paints in layers { expect pictures("L{layer}") == paints.join(", ") }
+        film = next
+      } else {
+        expect result.exit_code == 1
+        expect links_on_disk() == links_before
+      }
+    }
+  })
+}
