@@ -29,5 +29,38 @@ echo rough > cut/batches/first/A/1.png
 expect_exit 0 "$PROGRAM" links cut
 expect_text out 'frames/A/0002.png -> batches/first/A/1.png'
 
+expect_exit 0 "$PROGRAM" build cut
+[ "$(echo $(cat cut/frames/A/*))" = 'rough rough clear' ]
+
+# The links still work after the shot has moved.
+mv cut 'カット 42'
+expect_exit 0 "$PROGRAM" plan 'カット 42'
+expect_text out 'Up to date.'
+[ "$(echo $(cat 'カット 42'/frames/A/*))" = 'rough rough clear' ]
+mv 'カット 42' cut
+
+# An edit is noticed even if the file keeps its size and time.
+cp -p cut/batches/first/A/1.png stamp
+echo clean > cut/batches/first/A/1.png
+touch -r stamp cut/batches/first/A/1.png
+expect_exit 0 "$PROGRAM" plan cut
+expect_text out 'Combine: frames 1-2'
+
+# Of several builds at once, just one has anything to do.
+for run in 1 2 3 4; do "$PROGRAM" build cut > "build$run" & done
+wait
+[ "$(cat build? | grep -c 'Made build 2')" = 1 ]
+[ "$(cat build? | grep -c 'Up to date')" = 3 ]
+
+# A link or a pipe in a batch isn't read as a drawing.
+rm cut/batches/first/A/1.png
+ln -s ../../../../stamp cut/batches/first/A/1.png
+expect_exit 2 "$PROGRAM" build cut
+expect_text err 'cut/batches/first/A/1.png'
+rm cut/batches/first/A/1.png
+mkfifo cut/batches/first/A/1.png
+expect_exit 2 "$PROGRAM" build cut
+expect_text err 'cut/batches/first/A/1.png'
+
 expect_exit 0 "$PROGRAM" --help
 expect_text out usage
