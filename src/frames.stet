@@ -1,5 +1,6 @@
 // The frames folder: reading the last build from it, and replacing it whole.
 import file_details
+import file_trees
 import io
 import json { Json }
 import system
@@ -130,11 +131,29 @@ fn stage(shot: io.Folder, build: Build, log: [u8]) {
 // survive a power cut. The caller has to hold the shot's lock.
 pub fn tidy(shot: io.Folder) {
   shot.sync()
-  shot.remove_tree(staging_folder)
+  clear_staging(shot)
   if not shot.exists(aside_folder) { return }
   if not shot.exists(frames_folder) { return shot.rename(aside_folder, frames_folder) }
 
   // It's renamed first, so that a half-removed folder is never taken for the last build.
   shot.rename(aside_folder, staging_folder)
+  clear_staging(shot)
+}
+
+// This may be the old frames folder, and someone may have saved a file in it since `inspect`.
+fn clear_staging(shot: io.Folder) {
+  if not shot.exists(staging_folder) { return }
+
+  folder = shot.subfolder(staging_folder)
+  strangers = folder.walk(enter: _ => true).filter(entry => {
+    is_ours =
+      entry.name is frames.record_file | frames.log_file or file_trees.is_unfinished(entry.name)
+    entry.stat.kind is :file and not is_ours and not is_litter(entry)
+  })
+
+  if not strangers.is_empty() {
+    fail Strangers { paths: strangers.map(entry => folder.name_of(entry.name)) }
+  }
+
   shot.remove_tree(staging_folder)
 }

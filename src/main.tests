@@ -149,6 +149,17 @@ test "a build doesn't destroy a file that someone saved among the links" with sc
   })
 }
 
+test "a file that was saved in the old folder during a build isn't cleared away" with scenarios {
+  with_shot(() => {
+    expect run_command("build cut").exit_code == 0
+    write_file("cut/{each(".frames.new", ".frames.old")}/A/0002.png", "painted")
+    path = "cut/.frames.new/A/0002.png"
+    expect run_command("build cut")
+      == refused(2, ["no build made these, so move them away first", "  {path}"])
+    expect read_file(path) == "painted"
+  })
+}
+
 test "a frames folder of someone else's isn't taken over, but litter is dropped" with scenarios {
   with_shot(() => {
     write_file("cut/frames/.DS_Store", "")
