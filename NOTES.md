@@ -6,7 +6,8 @@
 - **What makes a drawing approved?** A line that names it in the shot's list of approvals. A whole
   batch can't be approved without naming its drawings, since a file that was lost from the batch
   would then bring back the old drawing unnoticed.
-- **Redone since when?** Since the last build. The program can't tell which builds were combined.
+- **Redone since when?** Since the last build. The program can't tell which builds were combined, so
+  frames/redo.txt keeps every build's list.
 
 ## Rules that must always hold
 1. Every layer has exactly the shot's frame count, including its blanks, and each frame shows what
@@ -18,3 +19,25 @@
    build.
 6. A build happens whole or not at all, and a preview changes nothing.
 7. Nobody's drawing is ever changed or deleted.
+
+## Other rules
+- An empty picture file counts as missing. A link, a pipe or a folder in a picture's place is an
+  error, with exit code 2.
+- Only the pictures that the sheet uses have to be there.
+- Names are compared exactly, so `a` isn't `A` and `07` isn't `7`. No drawing can be called `blank`
+  or `repeat`.
+- A take that isn't approved, or an approval that no frame uses, gets a note and doesn't block.
+- A drawing that's sent again unchanged is relinked, but its frames aren't redone. One that's edited
+  in place stays approved and shows through its links at once, and its frames are redone.
+- A blank is taken to be clear. So adding, removing or reordering layers redoes only the frames
+  whose stack of drawings changes. Editing the blank picture redoes the frames that have a blank.
+- When a shot gets shorter, the frames past its end are listed under `Discard`.
+- A link that was removed or pointed elsewhere is mended, and its frame is redone.
+- Anything in the frames folder that no build made stops `plan` and `build`, except for .DS_Store
+  and Thumbs.db, which are dropped. So does a damaged frames/.build.json. With no frames folder,
+  the next build is a first one.
+- A build makes every link anew, in .frames.new, and swaps that folder in. On a disk that can't
+  swap folders, the frames folder is missing for a moment, or after a crash until the next build.
+- Frame numbers have four digits, and more from 10000 on. There's no limit on a shot's length but
+  memory, and running out ends the program with exit code 102.
+- Commands on the same shot wait for a build that's under way, except for `links`.
