@@ -85,7 +85,7 @@ Proved, for every input:
 - `build` installs only the plan that it has just made, so never a blocked shot. `plan` and `links`
   write no files.
 
-Only tested: reading the two text files, including which drawings a range covers; finding and
+Only tested: reading the two text files, including which drawings a line covers; finding and
 hashing the pictures; the frames to combine when layers are added, removed or reordered but no
 drawing in the frame changes; the printed text; and making the links on the disk. Whole builds are
 compared with a plain model, and run under simulated kills, power cuts, failing disks and other

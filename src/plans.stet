@@ -46,6 +46,11 @@ pub type Link = blank | drawing(Name, Take)
 pub fn Track.link(self, at: Size) -> Link {
   require at < @cels.size
 
+  claim match result {
+    :blank => @cels[at] is :blank
+    :drawing(drawing, chosen) => @cels[at] == :drawing(drawing) and @takes.get(drawing) == chosen
+  }
+
   match @cels[at] {
     :blank => :blank
     :drawing(drawing) => :drawing(drawing, @takes[drawing])
