@@ -204,6 +204,21 @@ test "a preview changes nothing, and says what the build then does" with scenari
   })
 }
 
+// A file is read in pieces of up to 64 KB, so this one takes several, and the last isn't full.
+test "a change to any part of a large picture is noticed" with scenarios {
+  with_shot(() => {
+    var picture = List.filled(200_001, u8(7))
+    (path, frames) = each(("batches/first/A/2.png", "frames 2, 4"), ("blank.png", "frame 5"))
+    write_file("cut/{path}", picture)
+    expect run_command("build cut").exit_code == 0
+
+    picture[each(0, 65_536, 200_000)] = 8
+    write_file("cut/{path}", picture)
+    expect run_command("plan cut")
+      == printed(["layer A, {frames}: {path} was edited", "Combine: {frames}"])
+  })
+}
+
 test "a shorter shot leaves no links behind" with scenarios {
   with_shot(() => {
     expect run_command("build cut").exit_code == 0
