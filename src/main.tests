@@ -122,6 +122,35 @@ test "a build links every frame, and the next swaps in a retake" with scenarios 
   })
 }
 
+fn names_in_layer(layer: Str) -> Text {
+  main_host().run_function(() => io.list_names("cut/frames/{layer}").join(" "))
+}
+
+test "the sheet's format names every link and picture, and can change" with scenarios {
+  with_shot(() => {
+    expect run_command("build cut").exit_code == 0
+    write_file("cut/sheet.txt", "format tga\nframes 2\nlayer A\n1 for 1\nblank for 1")
+    write_file("cut/approved.txt", "first A 1")
+    expect run_command("build cut") == refused(1, [
+      "the shot is blocked",
+      "  layer A, frame 1: batches/first/A/1.tga is missing or empty",
+      "  layer A, frame 2: blank.tga is missing or empty",
+    ])
+
+    write_file("cut/batches/first/A/1.tga", "shut in tga")
+    write_file("cut/blank.tga", "clear in tga")
+    expect run_command("links cut")
+      == printed(["frames/A/0001.tga -> batches/first/A/1.tga", "frames/A/0002.tga -> blank.tga"])
+    expect run_command("build cut").stdout.contains("Combine: frames 1-2\n")
+    expect names_in_layer("A") == "0001.tga 0002.tga"
+    expect pictures("A") == "shut in tga, clear in tga"
+
+    for extension in ["png", "tga"] { write_file("cut/batches/fix/A/1.{extension}", "new") }
+    expect run_command("plan cut")
+      == printed(["Note: batches/fix/A/1.tga isn't approved", "Up to date."])
+  })
+}
+
 test "a blocked shot keeps its last build" with scenarios {
   with_shot(() => {
     expect run_command("build cut").exit_code == 0
@@ -168,6 +197,35 @@ test "a frames folder of someone else's isn't taken over, but litter is dropped"
       == refused(2, ["no build made these, so move them away first", "  cut/frames/mine.png"])
     remove_file("cut/frames/mine.png")
     expect run_command("build cut").exit_code == 0
+  })
+}
+
+test "litter is dropped from any folder of links" with scenarios {
+  with_shot(() => {
+    can_swap = each(true, false)
+    main_host().edit_disk(disk => disk.supports_swaps = can_swap)
+    expect run_command("build cut").exit_code == 0
+    path = "cut/{each("frames", "frames/A")}/{each(".DS_Store", "Thumbs.db")}"
+    write_file(path, "icons")
+    expect run_command("plan cut") == printed(["Up to date."])
+
+    approve_retake()
+    expect run_command("build cut").exit_code == 0
+    expect read_file(path) is none
+    expect names_in_shot() == "approved.txt batches blank.png frames sheet.txt"
+  })
+}
+
+test "what only looks like litter stops a plan and a build" with scenarios {
+  with_shot(() => {
+    expect run_command("build cut").exit_code == 0
+    approve_retake()
+    (stranger, inside) =
+      each(("A/old.DS_Store", ""), ("Thumbs.db.png", ""), ("Thumbs.db", "/1.png"))
+    write_file("cut/frames/{stranger}{inside}", "painted")
+    expect run_command("{each("plan", "build")} cut")
+      == refused(2, ["no build made these, so move them away first", "  cut/frames/{stranger}"])
+    expect read_file("cut/frames/{stranger}{inside}") == "painted"
   })
 }
 
