@@ -77,7 +77,7 @@ fn refuse_strangers(folder: io.Folder, last: Build?) {
 }
 
 fn is_litter(entry: io.Entry) -> Bool {
-  entry.stat.kind is :file and litter.has(entry.name.split('/').last() else entry.name)
+  entry.stat.kind is :file and litter.has(entry.name.split('/').list().last() else entry.name)
 }
 
 fn broken_links(folder: io.Folder, plan: Plan) -> List<BrokenLink> {
@@ -144,16 +144,38 @@ pub fn tidy(shot: io.Folder) {
 fn clear_staging(shot: io.Folder) {
   if not shot.exists(staging_folder) { return }
 
-  folder = shot.subfolder(staging_folder)
-  strangers = folder.walk(enter: _ => true).filter(entry => {
-    is_ours =
-      entry.name is frames.record_file | frames.log_file or file_trees.is_unfinished(entry.name)
-    entry.stat.kind is :file and not is_ours and not is_litter(entry)
-  })
+  paths = files_to_keep(shot, staging_folder)
+  if not paths.is_empty() { fail Strangers { paths } }
+  shot.remove_tree(staging_folder)
+}
 
-  if not strangers.is_empty() {
-    fail Strangers { paths: strangers.map(entry => folder.name_of(entry.name)) }
+// Lists the files in a folder of links that may be someone's work.
+fn files_to_keep(shot: io.Folder, name: Str) -> List<Text> {
+  claim before io.Folder.subfolder(parent, path) { parent.name == shot.name and path == name }
+  claim if succeeds {
+    any io.Folder.walk(walked, below) returned entries {
+      below == ""
+        and (any io.Folder.subfolder returned opened { opened.name == walked.name })
+        and result.is_empty()
+          == every entry in entries { entry.stat.kind is not :file or is_disposable(entry.name) }
+    }
   }
 
-  shot.remove_tree(staging_folder)
+  folder = shot.subfolder(name)
+  folder.walk(enter: _ => true).filter(may_be_work).map(entry => folder.name_of(entry.name))
+}
+
+fn may_be_work(entry: io.Entry) -> Bool {
+  claim result == (entry.stat.kind is :file and not is_disposable(entry.name))
+
+  is_ours =
+    entry.name is frames.record_file | frames.log_file or file_trees.is_unfinished(entry.name)
+  entry.stat.kind is :file and not is_ours and not is_litter(entry)
+}
+
+// The only files that a build ever deletes.
+spec fn is_disposable(path: Str) -> Bool {
+  path is ".build.json" | "redo.txt"
+    or file_trees.is_unfinished(path)
+    or (path.parts('/').last() is some(name) and (name == ".DS_Store" or name == "Thumbs.db"))
 }

@@ -1,5 +1,6 @@
 // The command line, the messages and the exit codes.
 import cli
+import file_details
 import io
 import ./commands
 import ./frames
@@ -13,6 +14,51 @@ type Command =
   | links(shot: cli.File)  // list every link that a build would make
 
 Command is cli.Cli
+
+// Nobody's drawing is ever changed or deleted. These are the only ways in which the program changes
+// the disk, and each keeps to the build's own folders.
+claim never uses files except [
+  files.read,
+  io.Folder.open_to_edit,
+  io.Folder.lock,
+  io.Folder.sync,
+  io.Folder.sync_tree,
+  io.Folder.make_folders,
+  io.Folder.save,
+  file_details.make_symlink_below,
+  io.Folder.rename,
+  io.Folder.swap,
+  io.Folder.remove_tree,
+]
+
+claim before io.Folder.make_folders(top, path) { is_staged(top, path) }
+claim before io.Folder.save(top, path) { is_staged(top, path) }
+claim before file_details.make_symlink_below(top, link, _) { is_staged(top, link) }
+claim before io.Folder.swap(top, from, to) { is_built(top, from) and is_built(top, to) }
+
+claim before io.Folder.rename(top, from, to, _, into) {
+  is_built(top, from) and is_built(top, to) and into is none
+}
+
+// A folder is only removed once it's out of the way, and has been searched for people's files.
+claim before io.Folder.remove_tree(top, path) {
+  is_shot(top)
+    and path == ".frames.new"
+    and last frames.files_to_keep(_, path) returned kept
+    and kept.is_empty()
+}
+
+spec fn is_shot(folder: io.Folder) -> Bool {
+  any io.Folder.open_to_edit returned opened { opened.name == folder.name }
+}
+
+spec fn is_staged(top: io.Folder, path: Str) -> Bool {
+  is_shot(top) and path.starts_with(".frames.new/")
+}
+
+spec fn is_built(top: io.Folder, path: Str) -> Bool {
+  is_shot(top) and path is "frames" | ".frames.new" | ".frames.old"
+}
 
 const exit_blocked: u8 = 1
 const exit_trouble: u8 = 2

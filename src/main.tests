@@ -1,6 +1,7 @@
 // These tests run the real main on a simulated machine.
 import file_details
 import io
+import sim
 import server/scenarios {
   CommandResult, check_all_or_nothing, check_concurrent, main_host, read_file, remove_file,
   run_command, write_file,
@@ -186,6 +187,66 @@ test "a file that was saved in the old folder during a build isn't cleared away"
     expect run_command("build cut")
       == refused(2, ["no build made these, so move them away first", "  {path}"])
     expect read_file(path) == "painted"
+  })
+}
+
+// Every file in the shot, apart from the build's own two.
+fn files_in_shot() -> Map<Text, Text> {
+  main_host().run_function(() => {
+    cut = io.Folder.open_to_read("cut")
+    files = cut.walk(enter: _ => true).filter(entry => {
+      entry.stat.kind is :file and entry.name is not "frames/.build.json" | "frames/redo.txt"
+    })
+
+    Map.of(files, file => (file.name, cut.read_text(file.name)))
+  })
+}
+
+test "a drawing that's saved among the links at any moment of a build is kept" with scenarios {
+  with_shot(() => {
+    can_swap = each(true, false)
+    main_host().edit_disk(disk => disk.supports_swaps = can_swap)
+    write_file("cut/sheet.txt", "frames 1\nlayer A\n2 for 1")
+    expect run_command("build cut").exit_code == 0
+    approve_retake()
+
+    last_operation = 400
+    operation = each(1..=last_operation)
+    (_, saved) = sim.pause_at_file_operation(
+      operation,
+      1m,
+      () => run_command("build cut"),
+      _ => write_file("cut/frames/A/0002.png", "painted"),
+    )
+
+    if operation == last_operation { expect saved is none }  // So no moment was left out.
+    if saved is not none {
+      expect run_command("build cut").exit_code == 2
+      expect files_in_shot().values().has("painted")
+    }
+  })
+}
+
+test "a build doesn't follow a link from one of its own folders into a batch" with scenarios {
+  with_shot(() => {
+    expect run_command("build cut").exit_code == 0
+    approve_retake()
+    (link, target) = each(
+      ("frames", "batches/first"),
+      ("frames/A", "../batches/first/A"),
+      (".frames.new", "batches/first"),
+      (".frames.old", "batches/first"),
+    )
+
+    main_host().run_function(() => {
+      cut = io.Folder.open_to_edit("cut")
+      cut.remove_tree(link)
+      file_details.make_symlink_below(cut, link, target)
+    })
+
+    before = files_in_shot()
+    expect run_command("build cut").exit_code == 2
+    expect files_in_shot() == before
   })
 }
 
@@ -489,8 +550,9 @@ test "a build after each event agrees with a model that combines every frame" (e
 
     for event in [Event.restack] + events {
       studio.apply(event)
-      links_before = links_on_disk()
+      (links_before, files_before) = (links_on_disk(), files_in_shot())
       result = run_command("build cut")
+      expect files_in_shot() == files_before
       if studio.wanted() is some(layers) {
         next = List.filled_by(studio.frames.size, at => combine(layers, at))
         numbers = List.filled_by(next.size, at => at + 1)
