@@ -3,6 +3,7 @@ import codec
 import io
 import printf
 import sha256 { Sha256 }
+import system
 import ./approvals { Approval, approved_batch }
 import ./layout
 import ./lines { Mistake }
@@ -68,8 +69,50 @@ fn take_inventory(folder: io.Folder, timing: Sheet, approved: [Approval]) -> Inv
 
 // Returns none if the file is missing, or is empty, as a failed upload may leave it.
 fn digest_of(folder: io.Folder, path: Str) -> Digest? {
+  claim never uses files except [files.read]
+  claim before io.Folder.open(top, opened) { top.name == folder.name and opened == path }
+
+  // Every byte counts, as long as nobody changes the file while it's being read.
+  claim every contents: List<u8> {
+    if succeeds and io.holds(folder.name_of(path), contents) {
+      match result {
+        some(digest) =>
+          not contents.is_empty() and digest == codec.hex_of(sha256.sha256_of(contents))
+        none => contents.is_empty() or io.Folder.open failed io.Error { reason: :missing, .. }
+      }
+    }
+  }
+
   file = folder.open(path) catch io.Error { reason: :missing, .. } { return none }
-  var hash = Sha256.new()
-  file.read_with(chunk => hash.add(chunk))
-  if hash.size() == 0 { none } else { codec.hex(hash.digest()) }
+  var input = file.reader(), hash = Sha256.new()
+  while input.fill(1) > 0 {
+    invariant input.name == folder.name_of(path) and input.end == system.no_limit
+    invariant every contents: List<u8> {
+      if io.holds(folder.name_of(path), contents) {
+        input.position() <= contents.size and hash.has_input(contents[..input.position()])
+      }
+    }
+
+    spec was = hash
+    hash.add(input.buffered())
+    prove every contents: List<u8> {
+      if io.holds(folder.name_of(path), contents) {
+        hash.has_input(contents[..input.position()] + input.buffered())
+      }
+    } by {
+      if io.holds(folder.name_of(path), contents) {
+        hash.add_appends_input(was, contents[..input.position()], input.buffered())
+      }
+    }
+
+    input.skip(input.buffered().size)
+  }
+
+  prove every contents: List<u8> {
+    if hash.has_input(contents) { hash.digest_spec() == sha256.sha256_of(contents) }
+  } by {
+    if hash.has_input(contents) { hash.digest_matches_spec(contents) }
+  }
+
+  if input.position() == 0 { none } else { codec.hex(hash.digest()) }
 }
