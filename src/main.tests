@@ -1,6 +1,8 @@
 // These tests run the real main on a simulated machine.
+import codec
 import file_details
 import io
+import sha256
 import sim
 import server/scenarios {
   CommandResult, check_all_or_nothing, check_concurrent, main_host, read_file, remove_file,
@@ -294,8 +296,15 @@ test "a damaged record isn't trusted" with scenarios {
   with_shot(() => {
     expect run_command("build cut").exit_code == 0
     record = read_file("cut/frames/.build.json") else panic("it was just built")
-    (was, now) =
-      each(("}", ""), (`"frames":5`, `"frames":6`), (`"sky":`, `"sea":`), (`"BG"`, `".."`))
+    (was, now) = each(
+      ("}", ""),
+      (`"frames":5`, `"frames":6`),
+      (`"sky":`, `"sea":`),
+      (`"BG"`, `".."`),
+      (`"BG"`, `"A"`),
+      ("\"blank\":\"{codec.hex(sha256.sha256("clear"))}\"", `"blank":null`),
+    )
+
     write_file("cut/frames/.build.json", record.replace(was, now))
     result = run_command("build cut")
     expect result.exit_code == 2 and result.stderr.contains(".build.json is damaged")

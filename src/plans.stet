@@ -35,6 +35,11 @@ pub type Plan {
 }
   claim not @tracks.is_empty()
   claim every track in @tracks { track.cels.size == @frames }
+  // allow(slow-guard): a shot has few layers, and reading its sheet compares their names too.
+  claim every at, track in @tracks {
+    every lower in 0..at { @tracks[lower].name != track.name }
+  }
+  claim @blank is not none or every track in @tracks { not track.cels.has(:blank) }
 
 pub Track is Json
 pub Plan is Json

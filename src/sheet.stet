@@ -13,6 +13,9 @@ pub type Sheet {
 }
   claim not @layers.is_empty()
   claim every layer in @layers { layer.cels.size == @frames }
+  claim every at, layer in @layers {
+    every lower in 0..at { @layers[lower].name != layer.name }
+  }
 
 // A layer whose lines are still being read.
 type Draft { name: Name, shot_frames: Count, cels: List<Cel> = [], open_repeats: List<Repeat> = [] }
