@@ -453,6 +453,7 @@ type Event =
   | approve(Batch, Index, Drawing)
   | retime(Frames)
   | restack
+  | edit_blank
 
 type Frames = List<(Exposure, Exposure)> where 1 <= it.size <= 4
 type Events = List<Event> where it.size <= 8
@@ -463,6 +464,7 @@ data Studio {
   approved: Map<(Int, Int), Batch> = Map(),
   approval_lines: Text = "",
   files: Map<Text, Text> = Map(),
+  blank: Text = "clear",
 }
 
 fn file_of(batch: Batch, layer: Int, drawing: Int) -> Text {
@@ -490,6 +492,10 @@ fn Studio.apply(edit self, event: Event) {
     }
     :retime(frames) => @frames = frames
     :restack => @order.reverse()
+    :edit_blank => {
+      @blank.add("+")
+      write_file("cut/blank.png", @blank)
+    }
   }
 
   var text = "frames {@frames.size}\n"
@@ -510,7 +516,7 @@ fn Studio.wanted(self) -> Map<Int, List<Text>>? {
   for layer in @order {
     for shown in @exposures(layer) {
       paint = if shown == 0 {
-        "clear"
+        @blank
       } else {
         try @files.get(file_of(try @approved.get((layer, shown)), layer, shown))
       }
@@ -522,10 +528,15 @@ fn Studio.wanted(self) -> Map<Int, List<Text>>? {
   layers
 }
 
+// A blank's place in the stack makes no difference, but what's in its picture does.
 fn combine(layers: Map<Int, List<Text>>, at: Int) -> Text {
-  layers
-    .map((layer, paints) => if paints[at] == "clear" { "" } else { "{layer}{paints[at]}" })
-    .join("")
+  var drawings = "", blanks = ""
+  for layer, paints in layers {
+    paint = paints[at]
+    if paint.starts_with("clear") { blanks.add(paint) } else { drawings.add("{layer}{paint}") }
+  }
+
+  drawings + blanks
 }
 
 fn links_on_disk() -> List<(Text, List<u8>)> {

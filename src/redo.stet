@@ -3,6 +3,7 @@
 import ./names { Name }
 import ./plans { Digest, Plan, Track }
 import ./ranges { Ranges }
+import ./timeline { Cel }
 
 // A drawing as the compositor sees it.
 data Ink { layer: Name, digest: Digest }
@@ -26,6 +27,8 @@ pub fn frames_to_redo(last: Plan?, next: Plan, broken: Set<Int>) -> Ranges {
 // Whether the frame that was combined from the last build is still right. `at` is 0 for frame 1.
 fn can_keep(last: Plan?, next: Plan, at: Size) -> Bool {
   require at < next.frames
+
+  claim result == (last is some(built) and at < built.frames and looks_the_same(built, next, at))
 
   before = last else return false
   if at >= before.frames { return false }
@@ -60,6 +63,28 @@ fn blank_was_edited(last: Plan, next: Plan) -> Bool {
   last.blank is some(was) and next.blank is some(now) and was != now
 }
 
+// The frame has the same drawings in the same order, and no blank whose picture was edited.
+spec fn looks_the_same(last: Plan, next: Plan, at: Size) -> Bool {
+  drawings_in(last.tracks, at) == drawings_in(next.tracks, at)
+    and (last.blank is none
+      or next.blank is none
+      or last.blank == next.blank
+      or not (shows_a_blank(last, at) or shows_a_blank(next, at)))
+}
+
+spec fn drawings_in(tracks: [Track], at: Size) -> [Ink] {
+  tracks.filter_map(track => drawing_in(track, at))
+}
+
+spec fn drawing_in(track: Track, at: Size) -> Ink? {
+  :drawing(drawing) = try track.cels.get(at) else return none
+  Ink { layer: track.name, digest: (try track.takes.get(drawing)).digest }
+}
+
+spec fn shows_a_blank(plan: Plan, at: Size) -> Bool {
+  any track in plan.tracks { track.cels.get(at) == Cel.blank }
+}
+
 // Each drawing that `one` shows in this frame, `other` shows too, in the same layer.
 spec fn shows_all_of(other: Plan, one: Plan, at: Size) -> Bool {
   every track in one.tracks {
@@ -79,6 +104,63 @@ pub proof fn no_stale_frame_is_kept(last: Plan, next: Plan, broken: Set<Int>, at
 
   claim if frames_to_redo(last, next, broken) returns redo and not redo.has(at + 1) {
     at < last.frames and shows_all_of(last, next, at) and shows_all_of(next, last, at)
+  }
+}
+
+spec fn lies_under(tracks: [Track], at: Size, lower: Ink, upper: Ink) -> Bool {
+  any over in 0..tracks.size {
+    drawing_in(tracks[over], at) == upper
+      and any under in 0..over { drawing_in(tracks[under], at) == lower }
+  }
+}
+
+// No frame is left off the list if two of its drawings have swapped places in the stack.
+pub proof fn no_restacked_frame_is_kept(
+  last: Plan,
+  next: Plan,
+  broken: Set<Int>,
+  at: Size,
+  lower: Ink,
+  upper: Ink,
+) {
+  require at < next.frames
+
+  claim if frames_to_redo(last, next, broken) returns redo and not redo.has(at + 1) {
+    lies_under(last.tracks, at, lower, upper) == lies_under(next.tracks, at, lower, upper)
+  }
+
+  blanks_leave_the_order_alone(last.tracks, at, lower, upper)
+  blanks_leave_the_order_alone(next.tracks, at, lower, upper)
+}
+
+spec fn comes_before(inks: [Ink], lower: Ink, upper: Ink) -> Bool {
+  top = inks.last() else return false
+  rest = inks[..inks.size - 1]
+  (top == upper and rest.has(lower)) or comes_before(rest, lower, upper)
+}
+
+proof fn blanks_leave_the_order_alone(tracks: [Track], at: Size, lower: Ink, upper: Ink) {
+  claim lies_under(tracks, at, lower, upper) == comes_before(drawings_in(tracks, at), lower, upper)
+
+  if tracks.last() is some(top) {
+    rest = tracks[..tracks.size - 1]
+    blanks_leave_the_order_alone(rest, at, lower, upper)
+    prove tracks == rest + [top]
+    prove drawings_in(tracks, at) == drawings_in(rest, at) + drawings_in([top], at)
+    prove drawings_in(rest, at).has(lower)
+      == any under in 0..rest.size { drawing_in(tracks[under], at) == lower }
+    prove lies_under(tracks, at, lower, upper)
+      == (lies_under(rest, at, lower, upper)
+        or (drawing_in(top, at) == upper and drawings_in(rest, at).has(lower)))
+  }
+}
+
+// Nor if it had a blank, and still has one, but the blank picture has changed.
+pub proof fn no_stale_blank_is_kept(last: Plan, next: Plan, broken: Set<Int>, at: Size) {
+  require at < next.frames, shows_a_blank(last, at), shows_a_blank(next, at)
+
+  claim if frames_to_redo(last, next, broken) returns redo and not redo.has(at + 1) {
+    last.blank is some(was) and next.blank == was
   }
 }
 

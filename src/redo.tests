@@ -30,4 +30,6 @@ test "a retake counts only where it shows, and only if it differs" {
 
 test "a new blank picture counts wherever there's a blank" {
   expect listed(plan_of("A 1 . 1"), plan_of("A 1 . 1", blank: "wider")) == "frame 2"
+  expect listed(plan_of("A 1 1; B 1 ."), plan_of("A 1 1", blank: "wider")) == "frames 1-2"
+  expect listed(plan_of("A 1"), plan_of("A 1; B .", blank: "wider")) == "frame 1"
 }
