@@ -5,7 +5,8 @@ import io
 import json { Json }
 import system
 import ./layout { frames_folder }
-import ./plans { Plan }
+import ./names { Name }
+import ./plans { Plan, Track }
 
 const record_file = ".build.json"
 
@@ -100,6 +101,12 @@ fn broken_links(folder: io.Folder, plan: Plan) -> List<BrokenLink> {
 
 // Replaces the frames folder, whole or not at all. The caller has to hold the shot's lock.
 pub fn install(shot: io.Folder, build: Build, log: [u8]) {
+  claim before stage(_, staged, _) { staged == build }
+
+  // Only a finished folder takes the place of the last build.
+  claim before io.Folder.swap(_, _, _) { stage returned _ }
+  claim before io.Folder.rename(_, from, _) { from != staging_folder or stage returned _ }
+
   tidy(shot)
   stage(shot, build, log)
   if not shot.exists(frames_folder) {
@@ -113,6 +120,23 @@ pub fn install(shot: io.Folder, build: Build, log: [u8]) {
 }
 
 fn stage(shot: io.Folder, build: Build, log: [u8]) {
+  // It makes every frame's link, to that frame's own picture, and makes no other.
+  claim if succeeds {
+    every track in build.plan.tracks {
+      every at in 0..build.plan.frames {
+        any file_details.make_symlink_below(_, link, target) returned _ {
+          is_link_for(track, at, build.plan.format, link, target)
+        }
+      }
+    }
+  }
+
+  claim before file_details.make_symlink_below(_, link, target) {
+    any track in build.plan.tracks {
+      any at in 0..build.plan.frames { is_link_for(track, at, build.plan.format, link, target) }
+    }
+  }
+
   plan = build.plan
   for track in plan.tracks {
     shot.make_folders("{staging_folder}/{track.name}", durable: false)
@@ -125,6 +149,11 @@ fn stage(shot: io.Folder, build: Build, log: [u8]) {
   shot.save("{staging_folder}/{record_file}", json.encode(build), durable: false)
   shot.save("{staging_folder}/{log_file}", log, durable: false)
   shot.sync_tree(staging_folder)
+}
+
+spec fn is_link_for(track: Track, at: Int, format: Name, link: Str, target: Str) -> Bool {
+  link == ".frames.new/" + layout.frame_file(track.name, at + 1, format)
+    and target == "../../" + layout.picture_file(track, at, format)
 }
 
 // Clears up after a build, even one that was cut short, and makes sure that the frames folder will

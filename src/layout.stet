@@ -7,9 +7,15 @@ pub const approvals_file = "approved.txt"
 pub const batches_folder = "batches"
 pub const frames_folder = "frames"
 
-pub fn blank_path(format: Name) -> Text { "blank.{format}" }
+pub fn blank_path(format: Name) -> Text {
+  claim result == blank_file(format)
+
+  "blank.{format}"
+}
 
 pub fn drawing_path(delivery: Delivery, format: Name) -> Text {
+  claim result == drawing_file(delivery.batch, delivery.layer, delivery.drawing, format)
+
   "{batches_folder}/{delivery.batch}/{delivery.layer}/{delivery.drawing}.{format}"
 }
 
@@ -22,16 +28,81 @@ pub fn delivery_at(path: Str, format: Name) -> Delivery? {
 
 // The name of a frame's link in the frames folder. `at` is 0 for frame 1.
 pub fn link_name(plan: Plan, track: Track, at: Size) -> Text {
+  claim result == frame_file(track.name, at + 1, plan.format)
+
   "{track.name}/{(at + 1).zero_pad(4)}.{plan.format}"
 }
 
 // The picture that a frame's link leads to.
 pub fn source_path(plan: Plan, track: Track, at: Size) -> Text {
+  claim result == picture_file(track, at, plan.format)
+
   :drawing(drawing, chosen) = track.link(at) else return blank_path(plan.format)
   drawing_path(Delivery { batch: chosen.batch, layer: track.name, drawing }, plan.format)
 }
 
 // What a frame's link holds. It's relative, so that the shot can be moved.
 pub fn link_target(plan: Plan, track: Track, at: Size) -> Text {
+  claim result == "../../" + picture_file(track, at, plan.format)
+
   "../../{source_path(plan, track, at)}"
+}
+
+// The paths as README.md gives them, for claims.
+pub spec fn blank_file(format: Name) -> [u8] { "blank." + format }
+
+pub spec fn drawing_file(batch: Name, layer: Name, drawing: Name, format: Name) -> [u8] {
+  "batches/" + batch + "/" + layer + "/" + drawing + "." + format
+}
+
+pub spec fn frame_file(layer: Name, frame: Int, format: Name) -> [u8] {
+  layer + "/" + zero_padded(frame, 4) + "." + format
+}
+
+// The file of the take that a frame shows, or else the blank picture. It's empty for a frame that
+// the track doesn't have.
+pub spec fn picture_file(track: Track, at: Int, format: Name) -> [u8] {
+  cel = track.cels.get(at) else return []
+  :drawing(drawing) = cel else return blank_file(format)
+  drawing_file(track.takes[drawing].batch, track.name, drawing, format)
+}
+
+// No frame's link takes the place of another's, however long the shot is.
+pub proof fn no_two_frames_share_a_link(
+  layer: Name,
+  frame: Int,
+  other_layer: Name,
+  other_frame: Int,
+  format: Name,
+) {
+  require frame_file(layer, frame, format) == frame_file(other_layer, other_frame, format)
+
+  claim layer == other_layer and frame == other_frame
+
+  names.ends_at_a_slash(
+    layer,
+    zero_padded(frame, 4) + "." + format,
+    other_layer,
+    zero_padded(other_frame, 4) + "." + format,
+  )
+  prove zero_padded(frame, 4) == zero_padded(other_frame, 4)
+  int_reads_back(frame, 4)
+  int_reads_back(other_frame, 4)
+}
+
+// A link to one take is never a link to another.
+pub proof fn no_two_takes_share_a_file(one: Delivery, other: Delivery, format: Name) {
+  require drawing_file(one.batch, one.layer, one.drawing, format)
+    == drawing_file(other.batch, other.layer, other.drawing, format)
+
+  claim one == other
+
+  (file, other_file) = (one.drawing + "." + format, other.drawing + "." + format)
+  names.ends_at_a_slash(
+    one.batch,
+    one.layer + "/" + file,
+    other.batch,
+    other.layer + "/" + other_file,
+  )
+  names.ends_at_a_slash(one.layer, file, other.layer, other_file)
 }

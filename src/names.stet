@@ -10,6 +10,20 @@ fn is_name_char(c: Char) -> Bool {
   not c.is_space() and not c.is_unsafe_to_print()
 }
 
+// A path can be split into its names in only one way.
+pub proof fn ends_at_a_slash(name: Name, rest: [u8], other: Name, other_rest: [u8]) {
+  require name + "/" + rest == other + "/" + other_rest
+
+  claim name == other and rest == other_rest
+
+  has_no_slash(name)
+  has_no_slash(other)
+  prove (name + "/" + rest)[name.size] == '/' and (other + "/" + other_rest)[other.size] == '/'
+  prove name.size == other.size
+}
+
+proof fn has_no_slash(name: Name) { claim not name.bytes.has('/') }
+
 test is_name {
   "A"          => true
   "2027-01_3a" => true
