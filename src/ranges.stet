@@ -1,6 +1,10 @@
 // Sets of frame numbers, kept as the fewest ranges that cover them.
+part proofs/ranges
 
-data Range { first: Int, last: Int }
+// The first frame is 1.
+pub type Frame = Int where it >= 1
+
+data Range { first: Frame, last: Frame }
 
 pub type Ranges { list: List<Range> }
   claim every range in @list { range.first <= range.last }
@@ -19,7 +23,7 @@ pub spec fn Ranges.has(self, frame: Int) -> Bool {
 pub fn Ranges.is_empty(self) -> Bool { @list.is_empty() }
 
 // Frames have to be added in rising order.
-pub fn Ranges.add(edit self, frame: Int) {
+pub fn Ranges.add(edit self, frame: Frame) {
   require if @list.last() is some(latest) { latest.last < frame }
 
   claim every other: Int { @has(other) == ((old self).has(other) or other == frame) }
@@ -31,20 +35,45 @@ pub fn Ranges.add(edit self, frame: Int) {
   }
 }
 
-// Returns text such as "frame 3" or "frames 3, 7-9".
-pub fn Ranges.describe(self) -> Text {
-  is_single = @list is [only] and only.first == only.last
-  noun = if is_single { "frame" } else { "frames" }
-  "{noun} {@list.map(range => describe_range(range)).join(", ")}"
+// Whether someone who reads text such as "frames 3, 7-9" would find this frame in it.
+pub spec fn lists(text: [u8], frame: Int) -> Bool {
+  any item in text.parts(',') { item.parts(' ').last() is some(word) and spans(word, frame) }
 }
 
-pub fn describe_span(first: Int, last: Int) -> Text {
+spec fn spans(word: [u8], frame: Int) -> Bool {
+  match word.parts('-') {
+    [only] => parsed_int(only) is some(number) and number == frame
+    [from, to] =>
+      parsed_int(from) is some(first) and parsed_int(to) is some(last) and first <= frame <= last
+    else => false
+  }
+}
+
+// Returns text such as "frame 3" or "frames 3, 7-9".
+pub fn Ranges.describe(self) -> Text {
+  claim every frame: Int { lists(result, frame) == @has(frame) }
+
+  is_single = @list is [only] and only.first == only.last
+  noun = if is_single { "frame" } else { "frames" }
+  words = @list.map(range => describe_range(range))
+  prove every frame: Int { lists(noun + " " + words.join(", "), frame) == @has(frame) } by {
+    words_read_back(noun, @list, words, frame)
+  }
+
+  "{noun} {words.join(", ")}"
+}
+
+pub fn describe_span(first: Frame, last: Frame) -> Text {
   require first <= last
+
+  claim every frame: Int { lists(result, frame) == (first <= frame <= last) }
 
   Ranges { list: [Range { first, last }] }.describe()
 }
 
 fn describe_range(range: Range) -> Text {
+  claim result == word_for(range)
+
   if range.first == range.last { "{range.first}" } else { "{range.first}-{range.last}" }
 }
 
