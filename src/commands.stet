@@ -1,6 +1,7 @@
 // The commands. Each takes a shot's folder, and returns the lines to print.
 import io
-import ./frames { Build }
+import ./frames { Build, Built }
+import ./plans { Plan }
 import ./report
 import ./shot
 
@@ -8,6 +9,7 @@ const up_to_date = "Up to date."
 
 pub fn preview(path: Path) -> List<Text> {
   claim never uses files except [files.read, io.Folder.lock]
+  claim if succeeds { reports_the_work(result) }
 
   folder = io.Folder.open_to_read(path)
   _lock = folder.lock(shared: true)
@@ -24,6 +26,16 @@ pub fn build(path: Path) -> List<Text> {
   claim before frames.install(_, made, _) {
     last shot.read returned read_shot and read_shot.plan == made.plan
   }
+
+  // It either installs the plan, or finds that the plan is already there.
+  claim if succeeds {
+    frames.install returned _
+      or (last shot.read returned read_shot
+        and last frames.inspect returned found
+        and is_in_place(found, read_shot.plan))
+  }
+
+  claim if succeeds { reports_the_work(result) }
 
   folder = io.Folder.open_to_edit(path)
   _lock = folder.lock()
@@ -45,4 +57,19 @@ pub fn links(path: Path) -> List<Text> {
   claim never uses files except [files.read]
 
   report.links(shot.read(io.Folder.open_to_read(path)).plan)
+}
+
+spec fn is_in_place(built: Built, plan: Plan) -> Bool {
+  built.last is some(last) and last.plan == plan and built.broken.is_empty()
+}
+
+// The lines compare the shot that was read with the build that was found.
+spec fn reports_the_work(lines: [Text]) -> Bool {
+  last shot.read returned current
+    and last frames.inspect returned built
+    and if is_in_place(built, current.plan) {
+      lines.last() == "Up to date."
+    } else {
+      any line in lines { report.says_what_to_combine(line, built, current.plan) }
+    }
 }

@@ -64,14 +64,30 @@ const exit_blocked: u8 = 1
 const exit_trouble: u8 = 2
 
 fn run(command: Command) {
+  claim if succeeds {
+    match command {
+      :plan(_) => last commands.preview returned lines and io.printed() == page_of(lines)
+      :build(_) => last commands.build returned lines and io.printed() == page_of(lines)
+      :links(_) => last commands.links returned lines and io.printed() == page_of(lines)
+    }
+  }
+
   lines = match command {
     :plan(shot) => commands.preview(shot.path())
     :build(shot) => commands.build(shot.path())
     :links(shot) => commands.links(shot.path())
   }
 
+  print_lines(lines)
+}
+
+fn print_lines(lines: [Text]) {
+  claim io.printed() == page_of(lines)
+
   for line in lines { Console.print(line) }
 }
+
+spec fn page_of(lines: [Text]) -> [u8] { lines.flat_map(line => "{line}\n".bytes) }
 
 fn complain(exit_code: u8, message: Str) -> u8 {
   io.print_error("retake: {message}")

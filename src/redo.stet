@@ -12,8 +12,7 @@ data Ink { layer: Name, digest: Digest }
 // been combined from the wrong picture.
 pub fn frames_to_redo(last: Plan?, next: Plan, broken: Set<Int>) -> Ranges {
   claim every frame: Int {
-    result.has(frame)
-      == (1 <= frame <= next.frames and (broken.has(frame) or not can_keep(last, next, frame - 1)))
+    result.has(frame) == is_stale(last, next, frame, broken.has(frame))
   }
 
   var redo = Ranges.new()
@@ -61,6 +60,13 @@ fn has_blank(plan: Plan, at: Size) -> Bool {
 
 fn blank_was_edited(last: Plan, next: Plan) -> Bool {
   last.blank is some(was) and next.blank is some(now) and was != now
+}
+
+// Whether this frame of the next plan may look different from the last build's.
+pub spec fn is_stale(last: Plan?, next: Plan, frame: Int, has_broken_link: Bool) -> Bool {
+  if frame < 1 or frame > next.frames { return false }
+  built = last else return true
+  has_broken_link or frame > built.frames or not looks_the_same(built, next, frame - 1)
 }
 
 // The frame has the same drawings in the same order, and no blank whose picture was edited.

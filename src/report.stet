@@ -43,8 +43,20 @@ pub fn links(plan: Plan) -> List<Text> {
   lines
 }
 
+// The line starts with "Combine: ", and lists exactly the frames that may look different.
+pub spec fn says_what_to_combine(line: [u8], built: Built, next: Plan) -> Bool {
+  line.strip_prefix("Combine: ") is some(text) and every frame: Int {
+    ranges.lists(text, frame)
+      == redo.is_stale(built.last?.plan, next, frame, any link in built.broken {
+        link.frame == frame
+      })
+  }
+}
+
 // What a build changes, and what's then to be done.
 pub fn summary(built: Built, next: Plan) -> List<Text> {
+  claim any line in result { says_what_to_combine(line, built, next) }
+
   mends =
     built.broken.map(link => "{layout.frames_folder}/{link.name} was removed or changed by hand")
   changes.describe(built.last?.plan, next) + mends + work(built, next)
@@ -55,6 +67,19 @@ pub fn log_entry(number: Int, built: Built, next: Plan) -> Text {
 }
 
 fn work(built: Built, next: Plan) -> List<Text> {
+  claim result.first() is some(line) and says_what_to_combine(line, built, next)
+
+  // The only other line lists the frames that the shot no longer has.
+  claim if built.last is some(last) and last.plan.frames > next.frames {
+    result is [_, line]
+      and line.bytes.strip_prefix("Discard: ") is some(text)
+      and every frame: Int {
+        ranges.lists(text, frame) == (next.frames < frame <= last.plan.frames)
+      }
+  } else {
+    result.size == 1
+  }
+
   broken = Set.of(built.broken.map(link => link.frame))
   stale = redo.frames_to_redo(built.last?.plan, next, broken)
   var lines: List<Text> = ["Combine: {if stale.is_empty() { "nothing" } else { stale.describe() }}"]
