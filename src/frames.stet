@@ -38,6 +38,17 @@ pub data Strangers { paths: List<Text> }
 pub data BadRecord { path: Text, reason: Text }
 
 pub fn inspect(shot: io.Folder) -> Built {
+  claim never uses files except [files.read]
+
+  // The last build is the one in the record, and its links have been checked.
+  claim if succeeds and result.last is some(build) {
+    last read_record returned recorded
+      and recorded == build
+      and last broken_links(_, checked) returned broken
+      and checked == build.plan
+      and broken == result.broken
+  }
+
   name = if shot.exists(frames_folder) { frames_folder } else { aside_folder }
   if not shot.exists(name) { return Built { last: none } }
 
@@ -82,6 +93,15 @@ fn is_litter(entry: io.Entry) -> Bool {
 }
 
 fn broken_links(folder: io.Folder, plan: Plan) -> List<BrokenLink> {
+  // A frame is left out only if each of its links was read, and leads to the right picture.
+  claim if succeeds {
+    every track in plan.tracks {
+      every at in 0..plan.frames {
+        (any link in result { link.frame == at + 1 }) or was_intact(track, at, plan.format)
+      }
+    }
+  }
+
   var broken = List<BrokenLink>()
   for track in plan.tracks {
     for at in 0..plan.frames {
@@ -99,6 +119,13 @@ fn broken_links(folder: io.Folder, plan: Plan) -> List<BrokenLink> {
   broken
 }
 
+spec fn was_intact(track: Track, at: Int, format: Name) -> Bool {
+  any file_details.link_target_in(_, name) returned target {
+    name == layout.frame_file(track.name, at + 1, format)
+      and target == "../../" + layout.picture_file(track, at, format)
+  }
+}
+
 // Replaces the frames folder, whole or not at all. The caller has to hold the shot's lock.
 pub fn install(shot: io.Folder, build: Build, log: [u8]) {
   claim before stage(_, staged, _) { staged == build }
@@ -106,6 +133,15 @@ pub fn install(shot: io.Folder, build: Build, log: [u8]) {
   // Only a finished folder takes the place of the last build.
   claim before io.Folder.swap(_, _, _) { stage returned _ }
   claim before io.Folder.rename(_, from, _) { from != staging_folder or stage returned _ }
+
+  claim if succeeds {
+    (any io.Folder.swap(_, from, to) returned true {
+      from == staging_folder and to == frames_folder
+    })
+      or any io.Folder.rename(_, from, to) returned _ {
+        from == staging_folder and to == frames_folder
+      }
+  }
 
   tidy(shot)
   stage(shot, build, log)
@@ -134,6 +170,13 @@ fn stage(shot: io.Folder, build: Build, log: [u8]) {
   claim before file_details.make_symlink_below(_, link, target) {
     any track in build.plan.tracks {
       any at in 0..build.plan.frames { is_link_for(track, at, build.plan.format, link, target) }
+    }
+  }
+
+  // The next build is compared with this one.
+  claim if succeeds {
+    any io.Folder.save(_, path, saved) returned _ {
+      path == ".frames.new/.build.json" and json.spells(saved, build)
     }
   }
 

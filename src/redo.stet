@@ -180,3 +180,10 @@ pub proof fn no_untouched_frame_is_redone(last: Plan, next: Plan, broken: Set<In
 
   claim if frames_to_redo(last, next, broken) returns redo { not redo.has(at + 1) }
 }
+
+// "Up to date" never hides a frame to combine.
+pub proof fn the_same_plan_needs_nothing(last: Plan, next: Plan, frame: Int) {
+  require last == next
+
+  claim not is_stale(last, next, frame, false)
+}
