@@ -9,6 +9,8 @@ test batch_of {
   "", "1"                               => "none"
   "first A 1 2a", "2a"                  => "first"
   "first A 1 2a", "2"                   => "none"
+  "first A 2a", "2A"                    => "none"
+  "first A 7", "07"                     => "none"
   "first B 1", "1"                      => "none"
   "first A 1; fix A 1", "1"             => "fix"
   "first A 1 2; fix A 1", "2"           => "first"

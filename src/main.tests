@@ -75,6 +75,29 @@ test "a picture that's missing, empty or not approved blocks the shot" with scen
   })
 }
 
+test "a folder in a picture's place is an error, but only if the sheet uses it" with scenarios {
+  with_shot(() => {
+    path = each("cut/blank.png", "cut/batches/first/A/2.png")
+    remove_file(path)
+    write_file("{path}/inside", "ink")
+    result = run_command("build cut")
+    expect result.exit_code == 2 and result.stderr.starts_with("retake: {path}: ")
+
+    write_file("cut/sheet.txt", "frames 1\nlayer A\n1 for 1")
+    expect run_command("build cut").exit_code == 0
+  })
+}
+
+test "a shot of blanks needs no batches" with scenarios {
+  with_shot(() => {
+    main_host().run_function(() => io.remove_tree("cut/batches"))
+    write_file("cut/sheet.txt", "frames 2\nlayer A\nblank for 2")
+    write_file("cut/approved.txt", "")
+    expect run_command("build cut")
+      == printed(["layer A, frames 1-2: add blank.png", "Combine: frames 1-2", "Made build 1."])
+  })
+}
+
 test "a mistake is reported with its file and line" with scenarios {
   with_shot(() => {
     write_file("cut/approved.txt", "\nfirst A")
@@ -178,6 +201,23 @@ test "a build doesn't destroy a file that someone saved among the links" with sc
     expect run_command("build cut")
       == refused(2, ["no build made these, so move them away first", "  {path}"])
     expect read_file(path) == "painted"
+  })
+}
+
+test "a link that someone added after the last frame isn't dropped" with scenarios {
+  with_shot(() => {
+    expect run_command("build cut").exit_code == 0
+    approve_retake()
+    main_host().run_function(() => {
+      file_details.make_symlink_below(
+        io.Folder.open_to_edit("cut"),
+        "frames/A/0006.png",
+        "0005.png",
+      )
+    })
+
+    expect run_command("build cut")
+      == refused(2, ["no build made these, so move them away first", "  cut/frames/A/0006.png"])
   })
 }
 
@@ -387,6 +427,19 @@ test "each build's frames to combine are kept beside the links" with scenarios {
   })
 }
 
+test "the list starts again if it's removed, and keeps the frames to discard too" with scenarios {
+  with_shot(() => {
+    expect run_command("build cut").exit_code == 0
+    approve_retake()
+    expect run_command("build cut").exit_code == 0
+    remove_file("cut/frames/redo.txt")
+    write_file("cut/sheet.txt", "frames 2\nlayer BG\nsky for 2\nlayer A\n1 for 2")
+    expect run_command("build cut").exit_code == 0
+    expect read_file("cut/frames/redo.txt")
+      == "Build 3\n  Combine: frame 2\n  Discard: frames 3-5\n"
+  })
+}
+
 // `plan` shows the state, since it reads the record and checks every link against it.
 test "whatever fails, a first build is made whole or not at all" with scenarios {
   with_shot(() => check_all_or_nothing("build cut", reads: ["plan cut"]))
@@ -436,6 +489,15 @@ test "a batch that can't be listed doesn't stop a shot that doesn't need it" wit
     result = run_command("build cut")
     expect result.exit_code == 0
     expect result.stdout.starts_with("Note: cut/batches/fix: access is denied\n")
+  })
+}
+
+test "a batch's name can't send commands to the terminal" with scenarios {
+  with_shot(() => {
+    write_file("cut/batches/fix\u{1b}c/A/2.png", "new")
+    main_host().run_function(() => file_details.chmod("cut/batches/fix\u{1b}c", 0))
+    output = run_command("plan cut").stdout
+    expect output.starts_with("Note: cut/batches/fix") and not output.contains("\u{1b}")
   })
 }
 

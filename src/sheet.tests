@@ -30,6 +30,7 @@ test expand {
   "1 for 6; end"                          => "4: this 'end' has no repeat"
   "1 for 0"                               => "3: expected a whole number from 1 up, but found '0'"
   "../1 for 6"                            => "3: '../1' isn't a name: use letters, digits, _ and -"
+  "1 for 6; layer a; 2 for 6"             => "1 1 1 1 1 1"
   "1 for 6; layer A; 1 for 6"             => "4: there's already a layer A"
 }
 
