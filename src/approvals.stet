@@ -9,6 +9,21 @@ pub type Pick = one(Name) | range(first: Int, last: Int, width: Size)
 pub data Approval { line: Int, batch: Name, layer: Name, picks: List<Pick> }
 
 pub fn Pick.has(self, drawing: Name) -> Bool {
+  claim result == match self {
+    :one(name) => name == drawing
+    :range(first, last, width) => any number in max(first, 0)..=last {
+      drawing == zero_padded(number, width)
+    }
+  } by {
+    if self is :range(first, last, width) {
+      prove every number in max(first, 0)..=last {
+        zero_padded(number, width).parse_digits(10) == some(number)
+      } by {
+        number_reads_back(number, width)
+      }
+    }
+  }
+
   match self {
     :one(name) => name == drawing
     :range(first, last, width) => {
