@@ -137,14 +137,22 @@ fn plan_track(layer: Layer, approvals: [Approval], found: Inventory) -> Track? {
 // A retake changes only the frames that use its drawings.
 pub proof fn retake_leaves_other_frames_alone(
   sheet: Sheet,
-  found: Inventory,
   before: [Approval],
-  after: [Approval],
+  found_before: Inventory,
   retake: Approval,
+  after: [Approval],
+  found_after: Inventory,
 ) {
   require after == before + [retake]
 
-  claim if plan(sheet, before, found) is some(was) and plan(sheet, after, found) is some(now) {
+  // Each run looks only for the takes that it uses, so the two differ in the retake's drawings.
+  require every file: Delivery {
+    retake.covers(file.layer, file.drawing)
+      or found_before.drawings.get(file) == found_after.drawings.get(file)
+  }
+
+  claim if plan(sheet, before, found_before) is some(was)
+      and plan(sheet, after, found_after) is some(now) {
     every index, layer in sheet.layers {
       every at, cel in layer.cels {
         (cel is :drawing(drawing) and retake.covers(layer.name, drawing))
