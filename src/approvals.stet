@@ -18,8 +18,6 @@ pub fn Pick.has(self, drawing: Name) -> Bool {
     if self is :range(first, last, width) {
       prove every number in max(first, 0)..=last {
         zero_padded(number, width).parse_digits(10) == some(number)
-      } by {
-        number_reads_back(number, width)
       }
     }
   }

@@ -78,16 +78,6 @@ pub proof fn no_two_frames_share_a_link(
   require frame_file(layer, frame, format) == frame_file(other_layer, other_frame, format)
 
   claim layer == other_layer and frame == other_frame
-
-  names.ends_at_a_slash(
-    layer,
-    zero_padded(frame, 4) + "." + format,
-    other_layer,
-    zero_padded(other_frame, 4) + "." + format,
-  )
-  prove zero_padded(frame, 4) == zero_padded(other_frame, 4)
-  int_reads_back(frame, 4)
-  int_reads_back(other_frame, 4)
 }
 
 // A link to one take is never a link to another.

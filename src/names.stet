@@ -18,8 +18,6 @@ pub proof fn ends_at_a_slash(name: Name, rest: [u8], other: Name, other_rest: [u
 
   has_no_slash(name)
   has_no_slash(other)
-  prove (name + "/" + rest)[name.size] == '/' and (other + "/" + other_rest)[other.size] == '/'
-  prove name.size == other.size
 }
 
 proof fn has_no_slash(name: Name) { claim not name.bytes.has('/') }

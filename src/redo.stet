@@ -135,6 +135,7 @@ pub proof fn no_restacked_frame_is_kept(
     lies_under(last.tracks, at, lower, upper) == lies_under(next.tracks, at, lower, upper)
   }
 
+  // In each plan, the order can be read from the list of drawings, and the two lists are equal.
   blanks_leave_the_order_alone(last.tracks, at, lower, upper)
   blanks_leave_the_order_alone(next.tracks, at, lower, upper)
 }
@@ -151,13 +152,8 @@ proof fn blanks_leave_the_order_alone(tracks: [Track], at: Size, lower: Ink, upp
   if tracks.last() is some(top) {
     rest = tracks[..tracks.size - 1]
     blanks_leave_the_order_alone(rest, at, lower, upper)
-    prove tracks == rest + [top]
-    prove drawings_in(tracks, at) == drawings_in(rest, at) + drawings_in([top], at)
     prove drawings_in(rest, at).has(lower)
       == any under in 0..rest.size { drawing_in(tracks[under], at) == lower }
-    prove lies_under(tracks, at, lower, upper)
-      == (lies_under(rest, at, lower, upper)
-        or (drawing_in(top, at) == upper and drawings_in(rest, at).has(lower)))
   }
 }
 

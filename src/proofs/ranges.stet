@@ -13,12 +13,8 @@ proof fn word_reads_back(range: Range, frame: Int) {
   claim spans(word_for(range), frame) == (range.first <= frame <= range.last)
   claim not word_for(range).has(',') and not word_for(range).has(' ')
 
-  (first, last) = (decimal(range.first), decimal(range.last))
   int_reads_back(range.first, 0)
   int_reads_back(range.last, 0)
-  prove every c in first { '0' <= c <= '9' }
-  prove every c in last { '0' <= c <= '9' }
-  parts_join(first, '-', last)
 }
 
 // `lead` is what comes between the last comma and the word.
@@ -29,13 +25,10 @@ proof fn item_reads_back(lead: [u8], range: Range, frame: Int) {
 
   word_reads_back(range, frame)
   parts_one(lead + " " + word_for(range), ',')
-  parts_join(lead, ' ', word_for(range))
 }
 
 proof fn comma_adds_frames(left: [u8], right: [u8], frame: Int) {
   claim lists(left + "," + right, frame) == (lists(left, frame) or lists(right, frame))
-
-  parts_join(left, ',', right)
 }
 
 proof fn words_read_back(noun: [u8], list: [Range], words: [Text], frame: Int) {
@@ -45,16 +38,15 @@ proof fn words_read_back(noun: [u8], list: [Range], words: [Text], frame: Int) {
   claim lists(noun + " " + words.join(", "), frame)
     == any range in list { range.first <= frame <= range.last }
 
-  if list.size == 0 {
-    parts_one(noun + " ", ',')
-    parts_join(noun, ' ', [])
-  } else if list.size == 1 {
+  if list.size == 1 {
     item_reads_back(noun, list[0], frame)
-  } else {
+  } else if list.size > 1 {
     end = list.size - 1
     (left, right) = (noun + " " + words[..end].join(", "), " " + word_for(list[end]))
     words_read_back(noun, list[..end], words[..end], frame)
     item_reads_back([], list[end], frame)
+
+    // The text is that of the earlier ranges, a comma, and the last range.
     prove noun + " " + words.join(", ") == left + "," + right
     comma_adds_frames(left, right, frame)
   }
