@@ -49,15 +49,24 @@ pub fn inspect(shot: io.Folder) -> Built {
       and broken == result.broken
   }
 
-  name = if shot.exists(frames_folder) { frames_folder } else { aside_folder }
-  if not shot.exists(name) { return Built { last: none } }
+  // A build is only taken for the first if there's no record, or no folder to hold one.
+  claim if succeeds and result.last is none {
+    last read_record returned none or (was_absent(frames_folder) and was_absent(aside_folder))
+  }
 
-  folder = shot.subfolder(name)
+  has_frames = shot.exists(frames_folder)
+  if not has_frames and not shot.exists(aside_folder) { return Built { last: none } }
+
+  folder = shot.subfolder(if has_frames { frames_folder } else { aside_folder })
   last = read_record(folder)
   refuse_strangers(folder, last)
   build = last else return Built { last: none }
   log = folder.read(log_file) catch io.Error { reason: :missing, .. } { [] }
   Built { last: build, broken: broken_links(folder, build.plan), log }
+}
+
+spec fn was_absent(name: Str) -> Bool {
+  any io.Folder.exists(_, path) returned false { path == name }
 }
 
 fn read_record(folder: io.Folder) -> Build? {
