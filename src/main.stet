@@ -48,6 +48,14 @@ claim before io.Folder.remove_tree(top, path) {
     and kept.is_empty()
 }
 
+claim before frames.files_to_keep(top, _) { is_shot(top) }
+
+// No command gets round the claims on `frames.install`.
+claim never uses file_details.make_symlink_below except [frames.stage]
+claim never uses frames.stage except [frames.install]
+claim never uses io.Folder.swap except [frames.install]
+claim never uses io.Folder.rename except [frames.install, frames.tidy]
+
 spec fn is_shot(folder: io.Folder) -> Bool {
   any io.Folder.open_to_edit returned opened { opened.name == folder.name }
 }
