@@ -34,8 +34,11 @@
 - When a shot gets shorter, the frames past its end are listed under `Discard`.
 - A link that was removed or pointed elsewhere is mended, and its frame is redone.
 - Anything in the frames folder that no build made stops `plan` and `build`, except for .DS_Store
-  and Thumbs.db, which are dropped. So does a damaged frames/.build.json. With no frames folder,
-  the next build is a first one.
+  and Thumbs.db, which are dropped wherever they are. So does a damaged frames/.build.json. With no
+  frames folder, the next build is a first one.
+- A file that's saved among the links during a build may end up in .frames.new. The build then
+  names it and exits with 2, though the new links are in place and redo.txt has their frames.
+- A frames/redo.txt that was removed starts again with the next build.
 - A build makes every link anew, in .frames.new, and swaps that folder in. On a disk that can't
   swap folders, the frames folder is missing for a moment, or after a crash until the next build.
 - Frame numbers have four digits, and more from 10000 on. There's no limit on a shot's length but

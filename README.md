@@ -73,21 +73,53 @@ range of drawings. The last line that names a drawing wins, so add a line to app
 remove it to go back.
 
 ## What's proved, and what's tested
-Proved, for every input:
-- Every layer of a sheet or a plan has exactly the shot's frame count. A hold or a repeat adds just
-  the frames that it should.
-- A drawing comes from the last approval that covers it. A plan keeps the sheet's timing, and is
-  refused exactly when a frame's drawing isn't approved, or its picture wasn't found.
-- One more approval changes no link in the plan but those of frames that show its drawings.
-- A frame in which a drawing was added, removed or changed is always among those to combine. A frame
-  that the last build had isn't, if the layers, the blank picture and its own links and pictures are
-  as they were. Pictures are compared by their SHA-256.
-- `build` installs only the plan that it has just made, so never a blocked shot. `plan` and `links`
-  write no files.
+The proofs hold for every input. They take Stet's library as given, such as that a rename renames,
+and they don't cover a crash or running out of memory. That a good shot on a sound disk does get
+built is only tested. The numbers are those of the rules in NOTES.md.
 
-Only tested: reading the two text files, including which drawings a line covers; finding and
-hashing the pictures; the frames to combine when layers are added, removed or reordered but no
-drawing in the frame changes; the printed text; and making the links on the disk. Whole builds are
-compared with a plain model, and run under simulated kills, power cuts, failing disks and other
-builds, to check that the frames folder is the old one or the new one. The record of the last build,
-and the links themselves, are checked on every `plan` and `build`.
+**Timing (1).** Proved: every layer of a sheet or a plan has exactly the shot's frame count. A hold
+or a repeat adds just the frames that it should. Turning the lines of sheet.txt into those holds and
+repeats is only tested, against writing out generated sheets in full.
+
+**Takes (2, 3).** Proved: the plan is made from this shot's sheet.txt and approved.txt, and keeps
+the sheet's timing. A drawing comes from the last approval that covers it, and a range covers just
+its own numbers. Once the files have been read, the shot is blocked exactly when a frame's drawing
+isn't approved, or its picture is missing or empty. Turning the lines of approved.txt into approvals
+is only tested.
+
+**Links (1, 3).** Proved: `build` installs only the plan that it has just made, so never a blocked
+shot. It makes a link for every frame of every layer, and no others. Each has its own name, with the
+sheet's format, and leads to the file of that frame's take, or to the blank picture. That's the file
+that was hashed.
+
+**Retakes (4).** Proved: one more approval changes no link in the plan but those of frames that show
+its drawings, if the other pictures are as they were.
+
+**Frames to combine (5).** Proved:
+- Pictures are compared by the SHA-256 of the whole file, if nobody changes it while it's read.
+- A frame is listed if a drawing in it was added, removed or changed, if two swapped places in the
+  stack, if it has or had a blank and the two builds use different blank pictures, if one of its
+  links is broken, or if the last build didn't have it. No other frame is listed.
+- The `Combine` line that `plan` and `build` print reads back as exactly those frames. They print
+  `Up to date.` in its place only if the plan is the last build's, and all of its links are right.
+
+Only tested: that a sound link isn't taken for a broken one, that the record of the last build reads
+back as it was saved, and redo.txt. The `Discard` line's frames are proved, but that it's printed is
+only tested.
+
+**Whole or not at all (6).** Proved: `plan` and `links` write no files, and `build` swaps a folder
+in only after making all of its links. That the frames folder is the old one or the new one after a
+kill, a power cut, a failing disk or another build is only tested, by simulating those.
+
+**Nobody's drawing is changed or deleted (7).** Proved: the program writes only in .frames.new, and
+renames only that, frames and .frames.old. It deletes only .frames.new, and only after a search of
+it found no file but .build.json, redo.txt, an unfinished save, .DS_Store or Thumbs.db.
+
+Only tested: that the search goes into every folder, that anything else in the frames folder stops
+a build before it starts, and that a file saved in frames/ at any moment of a build is kept. Nothing
+protects a file that's saved in .frames.new itself between that search and the deletion, as by a
+program that still has the old frames folder open.
+
+**The rest** is only tested: the exit codes, the notes, the reasons for a block, the list of changes
+and what `links` prints. Whole builds are also compared with a plain model of a studio. The record
+of the last build, and the links themselves, are checked on every `plan` and `build`.
