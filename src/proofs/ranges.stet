@@ -13,6 +13,7 @@ proof fn word_reads_back(range: Range, frame: Int) {
   claim spans(word_for(range), frame) == (range.first <= frame <= range.last)
   claim not word_for(range).has(',') and not word_for(range).has(' ')
 
+  // The number at each end reads back.
   int_reads_back(range.first, 0)
   int_reads_back(range.last, 0)
 }
