@@ -269,6 +269,43 @@ test "a drawing that's saved among the links at any moment of a build is kept" w
   })
 }
 
+// A program that has the frames folder open follows it to .frames.new, and may save there.
+test "a drawing that's saved in the old folder while it's being cleared is kept" with scenarios {
+  with_shot(() => {
+    write_file("cut/sheet.txt", "frames 1\nlayer A\n2 for 1")
+    expect run_command("build cut").exit_code == 0
+    approve_retake()
+
+    path = "cut/.frames.new/{each("new.png", "A/new.png", "A/0001.png")}"
+    last_operation = 400
+    operation = each(1..=last_operation)
+    (_, saved) = sim.pause_at_file_operation(
+      operation,
+      1m,
+      () => run_command("build cut"),
+      _ => {
+        remove_file(path)
+        write_file(path, "painted")
+      },
+    )
+
+    if operation == last_operation { expect saved is none }  // So no moment was left out.
+    if saved is not none {
+      expect run_command("build cut").exit_code == 2
+      expect files_in_shot().values().has("painted")
+    }
+  })
+}
+
+test "a folder that's named like an unfinished save isn't cleared away" with scenarios {
+  with_shot(() => {
+    path = "cut/.frames.new/.partial-tree-of-fix/1.png"
+    write_file(path, "painted")
+    expect run_command("build cut")
+      == refused(2, ["no build made these, so move them away first", "  {path}"])
+  })
+}
+
 test "a build doesn't follow a link from one of its own folders into a batch" with scenarios {
   with_shot(() => {
     expect run_command("build cut").exit_code == 0
