@@ -255,8 +255,8 @@ fn may_be_work(entry: io.Entry) -> Bool {
 }
 
 // The only files that a build ever deletes.
-spec fn is_disposable(path: Str) -> Bool {
+pub spec fn is_disposable(path: Str) -> Bool {
   path is ".build.json" | "redo.txt"
-    or file_trees.is_unfinished(path)
+    or (file_trees.is_unfinished(path) and not path.has('/'))
     or (path.parts('/').last() is some(name) and (name == ".DS_Store" or name == "Thumbs.db"))
 }

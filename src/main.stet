@@ -27,25 +27,45 @@ claim never uses files except [
   io.Folder.save,
   file_details.make_symlink_below,
   io.Folder.rename,
+  io.Folder.rename_new,
   io.Folder.swap,
-  io.Folder.remove_tree,
+  io.Folder.remove,
+  io.Folder.remove_folder_if_empty,
 ]
 
 claim before io.Folder.make_folders(top, path) { is_staged(top, path) }
 claim before io.Folder.save(top, path) { is_staged(top, path) }
 claim before file_details.make_symlink_below(top, link, _) { is_staged(top, link) }
 claim before io.Folder.swap(top, from, to) { is_built(top, from) and is_built(top, to) }
-
-claim before io.Folder.rename(top, from, to, _, into) {
-  is_built(top, from) and is_built(top, to) and into is none
+claim before io.Folder.remove_folder_if_empty(top, path) {
+  is_staged(top, path) or (is_shot(top) and path == ".frames.new")
 }
 
-// A folder is only removed once it's out of the way, and has been searched for people's files.
-claim before io.Folder.remove_tree(top, path) {
+claim before io.Folder.rename(top, from, to, _, into) {
+  into is none
+    and if to == ".frames.new/.dropped" {
+      is_staged(top, from)
+    } else {
+      is_built(top, from) and is_built(top, to)
+    }
+}
+
+claim before io.Folder.rename_new(top, from, to, _, into) {
+  is_staged(top, from) and is_staged(top, to) and into is none
+}
+
+// Someone may save among the links at any moment, even over one. So a thing is only removed if its
+// name makes it disposable, or if it has been moved to where nobody saves, and still isn't a file.
+claim before io.Folder.remove(top, path) {
   is_shot(top)
-    and path == ".frames.new"
-    and last frames.files_to_keep(_, path) returned kept
-    and kept.is_empty()
+    and if path == ".frames.new/.dropped" {
+      (last io.Folder.stat(_, looked_at) returned some(found)
+        and looked_at == path
+        and found.kind is not :file)
+        and after io.Folder.rename(_, _, _) returned _ { io.Folder.stat called }
+    } else {
+      path.strip_prefix(".frames.new/") is some(name) and frames.is_disposable(name)
+    }
 }
 
 claim before frames.files_to_keep(top, _) { is_shot(top) }
