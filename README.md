@@ -111,14 +111,14 @@ only tested.
 in only after making all of its links. That the frames folder is the old one or the new one after a
 kill, a power cut, a failing disk or another build is only tested, by simulating those.
 
-**Nobody's drawing is changed or deleted (7).** Proved: the program writes only in .frames.new, and
-renames only that, frames and .frames.old. It deletes only .frames.new, and only after a search of
-it found no file but .build.json, redo.txt, an unfinished save, .DS_Store or Thumbs.db.
+**Nobody's drawing is changed or deleted (7).** Proved: the program writes and deletes only in
+.frames.new, and renames only frames, .frames.old, .frames.new and what's in that. It deletes a
+folder only if it's empty, and by name only .build.json, redo.txt, an unfinished save, .DS_Store or
+Thumbs.db. Anything else is first moved to .frames.new/.dropped, and deleted only if it isn't a file
+there. So those names aren't safe for a drawing.
 
-Only tested: that the search goes into every folder, that anything else in the frames folder stops
-a build before it starts, and that a file saved in frames/ at any moment of a build is kept. Nothing
-protects a file that's saved in .frames.new itself between that search and the deletion, as by a
-program that still has the old frames folder open.
+Only tested: that anything else in the frames folder stops a build before it starts, and that a file
+saved at any moment of a build is kept, whether in frames/ or in the old folder as it's cleared.
 
 **The rest** is only tested: the exit codes, the notes, the reasons for a block, the list of changes
 and what `links` prints. Whole builds are also compared with a plain model of a studio. The record

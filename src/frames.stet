@@ -19,6 +19,9 @@ const staging_folder = ".frames.new"
 // Where the last build waits between two renames, on a disk that can't swap folders.
 const aside_folder = ".frames.old"
 
+// Where an old link is checked before it's removed. Nobody saves under this name.
+const dropped_link = ".frames.new/.dropped"
+
 // File browsers leave these behind, and nobody will miss them.
 const litter: List<Text> = [".DS_Store", "Thumbs.db"]
 
@@ -221,36 +224,70 @@ pub fn tidy(shot: io.Folder) {
   clear_staging(shot)
 }
 
-// This may be the old frames folder, and someone may have saved a file in it since `inspect`.
+// This may be the old frames folder. Someone may have saved a file in it since `inspect`, and a
+// program that has it open still can.
 fn clear_staging(shot: io.Folder) {
   if not shot.exists(staging_folder) { return }
 
-  paths = files_to_keep(shot, staging_folder)
-  if not paths.is_empty() { fail Strangers { paths } }
-  shot.remove_tree(staging_folder)
+  // Backward, so that a folder comes after what's in it.
+  for entry in reverse list_leftovers(shot, staging_folder) {
+    path = "{staging_folder}/{entry.name}"
+    prove path.strip_prefix(".frames.new/") is some(name) and name == entry.name
+    match entry.stat.kind {
+      :folder => _ = shot.remove_folder_if_empty(path, durable: false)
+      :file => shot.remove(path, durable: false)
+      else => drop_link(shot, path)
+    }
+  }
+
+  if not shot.remove_folder_if_empty(staging_folder) {
+    _ = list_leftovers(shot, staging_folder)  // This names any file that has just been saved.
+    fail shot.error(staging_folder, :not_empty)
+  }
 }
 
-// Lists the files in a folder of links that may be someone's work.
-fn files_to_keep(shot: io.Folder, name: Str) -> List<Text> {
+// A save can replace a link between any check and its removal, so it's moved before it's checked.
+fn drop_link(shot: io.Folder, path: Str) {
+  shot.rename(path, dropped_link, durable: false) catch io.Error { reason: :missing, .. } { return }
+  moved = shot.stat(dropped_link) else return
+  if moved.kind is :file {
+    shot.rename_new(dropped_link, path)
+  } else {
+    shot.remove(dropped_link, durable: false)
+  }
+}
+
+// Lists everything in a folder of links, and fails if any of it may be someone's work.
+fn list_leftovers(shot: io.Folder, name: Str) -> List<io.Entry> {
   claim before io.Folder.subfolder(parent, path) { parent.name == shot.name and path == name }
   claim if succeeds {
     any io.Folder.walk(walked, below) returned entries {
       below == ""
         and (any io.Folder.subfolder returned opened { opened.name == walked.name })
-        and result.is_empty()
-          == every entry in entries { entry.stat.kind is not :file or is_disposable(entry.name) }
+        and result == entries
     }
   }
 
+  claim if succeeds {
+    every entry in result { entry.stat.kind is not :file or is_disposable(entry.name) }
+  }
+
+  claim if fails Strangers(_) {
+    any io.Folder.walk returned entries { entries.any(may_be_work) }
+  }
+
   folder = shot.subfolder(name)
-  folder.walk(enter: _ => true).filter(may_be_work).map(entry => folder.name_of(entry.name))
+  found = folder.walk(enter: _ => true)
+  paths = found.filter(may_be_work).map(entry => folder.name_of(entry.name))
+  if not paths.is_empty() { fail Strangers { paths } }
+  found
 }
 
 fn may_be_work(entry: io.Entry) -> Bool {
   claim result == (entry.stat.kind is :file and not is_disposable(entry.name))
 
-  is_ours =
-    entry.name is frames.record_file | frames.log_file or file_trees.is_unfinished(entry.name)
+  is_unfinished = file_trees.is_unfinished(entry.name) and not entry.name.has('/')
+  is_ours = entry.name is frames.record_file | frames.log_file or is_unfinished
   entry.stat.kind is :file and not is_ours and not is_litter(entry)
 }
 

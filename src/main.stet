@@ -37,6 +37,7 @@ claim before io.Folder.make_folders(top, path) { is_staged(top, path) }
 claim before io.Folder.save(top, path) { is_staged(top, path) }
 claim before file_details.make_symlink_below(top, link, _) { is_staged(top, link) }
 claim before io.Folder.swap(top, from, to) { is_built(top, from) and is_built(top, to) }
+
 claim before io.Folder.remove_folder_if_empty(top, path) {
   is_staged(top, path) or (is_shot(top) and path == ".frames.new")
 }
@@ -44,7 +45,7 @@ claim before io.Folder.remove_folder_if_empty(top, path) {
 claim before io.Folder.rename(top, from, to, _, into) {
   into is none
     and if to == ".frames.new/.dropped" {
-      is_staged(top, from)
+      is_staged(top, from) and last frames.list_leftovers(_, ".frames.new") returned _
     } else {
       is_built(top, from) and is_built(top, to)
     }
@@ -60,15 +61,15 @@ claim before io.Folder.remove(top, path) {
   is_shot(top)
     and if path == ".frames.new/.dropped" {
       (last io.Folder.stat(_, looked_at) returned some(found)
-        and looked_at == path
-        and found.kind is not :file)
+          and looked_at == path
+          and found.kind is not :file)
         and after io.Folder.rename(_, _, _) returned _ { io.Folder.stat called }
     } else {
       path.strip_prefix(".frames.new/") is some(name) and frames.is_disposable(name)
     }
 }
 
-claim before frames.files_to_keep(top, _) { is_shot(top) }
+claim before frames.list_leftovers(top, _) { is_shot(top) }
 
 // No command gets round the claims on `frames.install`.
 claim never uses file_details.make_symlink_below except [frames.stage]

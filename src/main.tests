@@ -284,7 +284,7 @@ test "a drawing that's saved in the old folder while it's being cleared is kept"
       1m,
       () => run_command("build cut"),
       _ => {
-        remove_file(path)
+        main_host().run_function(() => io.Folder.open_to_edit(".").remove(path))
         write_file(path, "painted")
       },
     )
