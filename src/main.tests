@@ -6,7 +6,7 @@ import sha256
 import sim
 import server/scenarios {
   CommandResult, check_all_or_nothing, check_concurrent, main_host, read_file, remove_file,
-  run_command, write_file,
+  run_command, start_command, write_file,
 }
 
 const timing = """
@@ -489,6 +489,36 @@ test "whatever fails, a retake is swapped in whole or not at all" with scenarios
     expect run_command("build cut").exit_code == 0
     approve_retake()
     check_all_or_nothing("build cut", reads: ["plan cut"])
+  })
+}
+
+test "whatever fails, a build or its retry says which frames to combine" with scenarios {
+  with_shot(() => {
+    write_file("cut/sheet.txt", "frames 1\nlayer A\n2 for 1")
+    expect run_command("build cut").exit_code == 0
+    approve_retake()
+    attempt = simulate(() => run_command("build cut"))
+    retry = run_command("build cut")
+    expect retry.exit_code == 0
+    expect (attempt.stdout + retry.stdout).contains("Combine: frame 1\n")
+  })
+}
+
+test "a build whose reader has gone changes nothing, and says so" with scenarios {
+  with_shot(() => {
+    build = start_command("build cut")
+    build.close_output()
+    expect build.wait_for_exit(1m) == 2
+    expect build.stderr().starts_with("retake: nothing was built")
+    expect names_in_shot() == "approved.txt batches blank.png sheet.txt"
+  })
+}
+
+test "the other commands end quietly if their reader has gone" with scenarios {
+  with_shot(() => {
+    command = start_command("{each("plan", "links")} cut")
+    command.close_output()
+    expect command.wait_for_exit(1m) == 141 and command.stderr() == ""
   })
 }
 

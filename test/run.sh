@@ -46,6 +46,11 @@ touch -r stamp cut/batches/first/A/1.png
 expect_exit 0 "$PROGRAM" plan cut
 expect_text out 'Combine: frames 1-2'
 
+# Output to a full disk is trouble with the disk, and leaves the frames to the next build.
+for command in plan links build; do
+  expect_exit 2 sh -c '"$PROGRAM" "$1" cut > /dev/full' sh "$command"
+done
+
 # Of several builds at once, just one has anything to do.
 for run in 1 2 3 4; do "$PROGRAM" build cut > "build$run" & done
 wait
