@@ -64,7 +64,7 @@ spec fn is_in_place(built: Built, plan: Plan) -> Bool {
 }
 
 // The lines compare the shot that was read with the build that was found.
-spec fn reports_the_work(lines: [Text]) -> Bool {
+pub spec fn reports_the_work(lines: [Text]) -> Bool {
   last shot.read returned current
     and last frames.inspect returned built
     and if is_in_place(built, current.plan) {

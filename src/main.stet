@@ -71,6 +71,11 @@ claim before io.Folder.remove(top, path) {
 
 claim before frames.list_leftovers(top, _) { is_shot(top) }
 
+// A build that's in is never reported again, so its frames to combine have to be out before then.
+claim before frames.install(_, _, _) {
+  any print_lines(lines) returned _ { commands.reports_the_work(lines) }
+}
+
 // No command gets round the claims on `frames.install`.
 claim never uses file_details.make_symlink_below except [frames.stage]
 claim never uses frames.stage except [frames.install]
@@ -111,7 +116,11 @@ fn run(command: Command) {
 }
 
 fn print_lines(lines: [Text]) {
-  claim io.printed() == page_of(lines)
+  claim if succeeds { io.printed() == page_of(lines) }
+
+  // Buffered output could still be lost after this has returned.
+  claim never uses Console
+  claim never uses Stdout except [io.write_stdout]
 
   for line in lines { Console.print(line) }
 }
