@@ -37,7 +37,9 @@
   and Thumbs.db, which are dropped wherever they are. So does a damaged frames/.build.json. With no
   frames folder, the next build is a first one.
 - A file that's saved among the links during a build may end up in .frames.new. The build then
-  names it and exits with 2, though the new links are in place and redo.txt has their frames.
+  names it and exits with 2, though the new links are in place.
+- A build prints its changes before it makes them, and `Made build N.` once all is done. If it can't
+  print the changes, it builds nothing and exits with 2. Otherwise a closed pipe is a quiet 141.
 - A frames/redo.txt that was removed starts again with the next build.
 - A build makes every link anew, in .frames.new, and swaps that folder in. On a disk that can't
   swap folders, the frames folder is missing for a moment, or after a crash until the next build.

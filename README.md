@@ -102,6 +102,7 @@ its drawings, if the other pictures are as they were.
   links is broken, or if the last build didn't have it. No other frame is listed.
 - The `Combine` line that `plan` and `build` print reads back as exactly those frames. They print
   `Up to date.` in its place only if the plan is the last build's, and all of its links are right.
+- `build` prints that line before it installs anything, so a build that's cut short can't lose it.
 
 Only tested: that a sound link isn't taken for a broken one, that the record of the last build reads
 back as it was saved, and redo.txt. The `Discard` line's frames are proved, but that it's printed is

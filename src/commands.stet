@@ -1,11 +1,16 @@
-// The commands. Each takes a shot's folder, and returns the lines to print.
+// The commands. Each takes a shot's folder. `build` prints as it goes, and the others return the
+// lines to print.
 import io
 import ./frames { Build, Built }
+import ./output
 import ./plans { Plan }
 import ./report
 import ./shot
 
 const up_to_date = "Up to date."
+
+// A build stopped because it couldn't say what it was going to change.
+pub data Unreported { error: io.Error }
 
 pub fn preview(path: Path) -> List<Text> {
   claim never uses files except [files.read, io.Folder.lock]
@@ -21,7 +26,7 @@ pub fn preview(path: Path) -> List<Text> {
   notices + report.summary(built, plan)
 }
 
-pub fn build(path: Path) -> List<Text> {
+pub fn build(path: Path) {
   // Nothing is installed but the plan that was just made, so a blocked shot is never built.
   claim before frames.install(_, made, _) {
     last shot.read returned read_shot and read_shot.plan == made.plan
@@ -35,22 +40,29 @@ pub fn build(path: Path) -> List<Text> {
         and is_in_place(found, read_shot.plan))
   }
 
-  claim if succeeds { reports_the_work(result) }
+  claim if succeeds {
+    any output.print(lines) returned _ { reports_the_work(lines) }
+  }
+
+  // The only other thing that it prints is that the build is in.
+  claim before output.print(lines) {
+    reports_the_work(lines)
+      or (frames.install returned _ and lines is [line] and line.starts_with("Made build "))
+  }
 
   folder = io.Folder.open_to_edit(path)
   _lock = folder.lock()
   current = shot.read(folder)
   (plan, notices) = (current.plan, current.notices(folder))
   built = frames.inspect(folder)
-  if built.is_up_to_date(plan) {
-    frames.tidy(folder)
-    return notices + [up_to_date]
-  }
+  frames.tidy(folder)
+  if built.is_up_to_date(plan) { return output.print(notices + [up_to_date]) }
 
   number = (built.last?.number else 0) + 1
   log = concat([built.log, report.log_entry(number, built, plan)])
+  output.print(notices + report.summary(built, plan)) catch error { fail Unreported { error } }
   frames.install(folder, Build { number, plan }, log)
-  notices + report.summary(built, plan) + ["Made build {number}."]
+  output.print(["Made build {number}."])
 }
 
 pub fn links(path: Path) -> List<Text> {

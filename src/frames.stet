@@ -138,7 +138,8 @@ spec fn was_intact(track: Track, at: Int, format: Name) -> Bool {
   }
 }
 
-// Replaces the frames folder, whole or not at all. The caller has to hold the shot's lock.
+// Replaces the frames folder, whole or not at all. The caller has to hold the shot's lock, and to
+// have called `tidy`.
 pub fn install(shot: io.Folder, build: Build, log: [u8]) {
   claim before stage(_, staged, _) { staged == build }
 
@@ -155,7 +156,6 @@ pub fn install(shot: io.Folder, build: Build, log: [u8]) {
       }
   }
 
-  tidy(shot)
   stage(shot, build, log)
   if not shot.exists(frames_folder) {
     shot.rename(staging_folder, frames_folder)
@@ -293,6 +293,8 @@ fn may_be_work(entry: io.Entry) -> Bool {
 
 // The only files that a build ever deletes.
 pub spec fn is_disposable(path: Str) -> Bool {
+  opaque
+
   path is ".build.json" | "redo.txt"
     or (file_trees.is_unfinished(path) and not path.has('/'))
     or (path.parts('/').last() is some(name) and (name == ".DS_Store" or name == "Thumbs.db"))

@@ -4,6 +4,7 @@ import file_details
 import io
 import ./commands
 import ./frames
+import ./output
 import ./shot
 
 // Builds a numbered link for every frame of every layer of a shot, from its timing sheet and its
@@ -44,11 +45,13 @@ claim before io.Folder.remove_folder_if_empty(top, path) {
 
 claim before io.Folder.rename(top, from, to, _, into) {
   into is none
-    and if to == ".frames.new/.dropped" {
-      is_staged(top, from) and last frames.list_leftovers(_, ".frames.new") returned _
-    } else {
-      is_built(top, from) and is_built(top, to)
-    }
+    and ((is_built(top, from) and is_built(top, to))
+      or (is_staged(top, from) and to == ".frames.new/.dropped"))
+}
+
+// If a crash left someone's file under that name, it's found before anything is moved over it.
+claim before io.Folder.rename(_, _, to) {
+  to != ".frames.new/.dropped" or last frames.list_leftovers(_, ".frames.new") returned _
 }
 
 claim before io.Folder.rename_new(top, from, to, _, into) {
@@ -73,7 +76,7 @@ claim before frames.list_leftovers(top, _) { is_shot(top) }
 
 // A build that's in is never reported again, so its frames to combine have to be out before then.
 claim before frames.install(_, _, _) {
-  any print_lines(lines) returned _ { commands.reports_the_work(lines) }
+  any output.print(lines) returned _ { commands.reports_the_work(lines) }
 }
 
 // No command gets round the claims on `frames.install`.
@@ -96,36 +99,24 @@ spec fn is_built(top: io.Folder, path: Str) -> Bool {
 
 const exit_blocked: u8 = 1
 const exit_trouble: u8 = 2
+const exit_closed_pipe: u8 = 141
 
 fn run(command: Command) {
+  claim never uses Console except [output.print]
   claim if succeeds {
     match command {
-      :plan(_) => last commands.preview returned lines and io.printed() == page_of(lines)
-      :build(_) => last commands.build returned lines and io.printed() == page_of(lines)
-      :links(_) => last commands.links returned lines and io.printed() == page_of(lines)
+      :plan(_) => last commands.preview returned lines and io.printed() == output.page_of(lines)
+      :build(_) => commands.build returned _
+      :links(_) => last commands.links returned lines and io.printed() == output.page_of(lines)
     }
   }
 
-  lines = match command {
-    :plan(shot) => commands.preview(shot.path())
+  match command {
+    :plan(shot) => output.print(commands.preview(shot.path()))
     :build(shot) => commands.build(shot.path())
-    :links(shot) => commands.links(shot.path())
+    :links(shot) => output.print(commands.links(shot.path()))
   }
-
-  print_lines(lines)
 }
-
-fn print_lines(lines: [Text]) {
-  claim if succeeds { io.printed() == page_of(lines) }
-
-  // Buffered output could still be lost after this has returned.
-  claim never uses Console
-  claim never uses Stdout except [io.write_stdout]
-
-  for line in lines { Console.print(line) }
-}
-
-spec fn page_of(lines: [Text]) -> [u8] { lines.flat_map(line => "{line}\n".bytes) }
 
 fn complain(exit_code: u8, message: Str) -> u8 {
   io.print_error("retake: {message}")
@@ -151,6 +142,11 @@ fn main() -> u8 {
         exit_trouble,
         "{bad.path} is damaged ({bad.reason}). Move its folder away, and build again",
       )
+      commands.Unreported(unreported) => complain(
+        exit_trouble,
+        "nothing was built, since its changes couldn't be printed ({unreported.error.unquoted()})",
+      )
+      io.Error(error) if error.reason is :closed => exit_closed_pipe
       io.Error(error) => complain(exit_trouble, error.unquoted())
     }
   }
