@@ -492,6 +492,18 @@ test "whatever fails, a retake is swapped in whole or not at all" with scenarios
   })
 }
 
+test "a frames folder that a crash left aside is put back, even if the shot is blocked"
+    with scenarios {
+  with_shot(() => {
+    expect run_command("build cut").exit_code == 0
+    main_host().run_function(() => io.rename("cut/frames", "cut/.frames.old"))
+    write_file("cut/approved.txt", "")
+    expect run_command("build cut").exit_code == 1
+    expect names_in_shot() == "approved.txt batches blank.png frames sheet.txt"
+    expect pictures("A") == first_pictures
+  })
+}
+
 test "whatever fails, a build or its retry says which frames to combine" with scenarios {
   with_shot(() => {
     write_file("cut/sheet.txt", "frames 1\nlayer A\n2 for 1")
