@@ -504,6 +504,30 @@ test "a frames folder that a crash left aside is put back, even if the shot is b
   })
 }
 
+// This looks through the links, since `plan` also accepts a folder that has been set aside.
+test "whichever call to the disk fails, a build leaves whole frames to combine" with scenarios {
+  with_shot(() => {
+    can_swap = each(true, false)
+    main_host().edit_disk(disk => disk.supports_swaps = can_swap)
+    write_file("cut/sheet.txt", "frames 2\nlayer A\n2 for 2")
+    expect run_command("build cut").exit_code == 0
+    approve_retake()
+
+    last_call = 400
+    call = each(0..=last_call)
+    main_host().edit_disk(disk => disk.failing_calls = [call])
+    exit_code = run_command("build cut").exit_code
+    main_host().edit_disk(disk => {
+      if call == last_call { expect not disk.failing_calls.is_empty() }  // So none was left out.
+      disk.failing_calls = []
+    })
+
+    expect names_in_shot().words().has("frames")
+    expect (exit_code, pictures("A")) is (0 | 2, "mouth wide, mouth wide")
+      | (2, "mouth open, mouth open")
+  })
+}
+
 test "whatever fails, a build or its retry says which frames to combine" with scenarios {
   with_shot(() => {
     write_file("cut/sheet.txt", "frames 1\nlayer A\n2 for 1")
