@@ -42,7 +42,9 @@
   print the changes, it builds nothing and exits with 2. Otherwise a closed pipe is a quiet 141.
 - A frames/redo.txt that was removed starts again with the next build.
 - A build makes every link anew, in .frames.new, and swaps that folder in. On a disk that can't
-  swap folders, the frames folder is missing for a moment, or after a crash until the next build.
+  swap folders, the frames folder is missing for a moment, or after a crash until the next `build`,
+  even a blocked one. Meanwhile `plan` compares with the last build in .frames.old, and may say
+  `Up to date.`
 - Frame numbers have four digits, and more from 10000 on. There's no limit on a shot's length but
   memory, and running out ends the program with exit code 102.
 - Commands on the same shot wait for a build that's under way, except for `links`.

@@ -52,6 +52,7 @@ pub fn build(path: Path) {
 
   folder = io.Folder.open_to_edit(path)
   _lock = folder.lock()
+  frames.restore(folder)
   current = shot.read(folder)
   (plan, notices) = (current.plan, current.notices(folder))
   built = frames.inspect(folder)

@@ -160,11 +160,28 @@ pub fn install(shot: io.Folder, build: Build, log: [u8]) {
   if not shot.exists(frames_folder) {
     shot.rename(staging_folder, frames_folder)
   } else if not shot.swap(staging_folder, frames_folder) {
-    shot.rename(frames_folder, aside_folder)
-    shot.rename(staging_folder, frames_folder)
+    swap_by_renames(shot) catch error {
+      restore(shot)
+      fail error
+    }
   }
 
   tidy(shot)
+}
+
+fn swap_by_renames(shot: io.Folder) {
+  shot.rename(frames_folder, aside_folder)
+  shot.rename(staging_folder, frames_folder)
+}
+
+// Puts the last build back, if it was set aside and nothing took its place. The caller has to hold
+// the shot's lock.
+pub fn restore(shot: io.Folder) {
+  claim before io.Folder.rename(_, from, to) { from == aside_folder and to == frames_folder }
+
+  if not shot.exists(frames_folder) and shot.exists(aside_folder) {
+    shot.rename(aside_folder, frames_folder)
+  }
 }
 
 fn stage(shot: io.Folder, build: Build, log: [u8]) {
@@ -216,8 +233,7 @@ spec fn is_link_for(track: Track, at: Int, format: Name, link: Str, target: Str)
 pub fn tidy(shot: io.Folder) {
   shot.sync()
   clear_staging(shot)
-  if not shot.exists(aside_folder) { return }
-  if not shot.exists(frames_folder) { return shot.rename(aside_folder, frames_folder) }
+  if not shot.exists(aside_folder) or not shot.exists(frames_folder) { return }
 
   // It's renamed first, so that a half-removed folder is never taken for the last build.
   shot.rename(aside_folder, staging_folder)

@@ -83,7 +83,7 @@ claim before frames.install(_, _, _) {
 claim never uses file_details.make_symlink_below except [frames.stage]
 claim never uses frames.stage except [frames.install]
 claim never uses io.Folder.swap except [frames.install]
-claim never uses io.Folder.rename except [frames.install, frames.tidy]
+claim never uses io.Folder.rename except [frames.install, frames.restore, frames.tidy]
 
 spec fn is_shot(folder: io.Folder) -> Bool {
   any io.Folder.open_to_edit returned opened { opened.name == folder.name }
