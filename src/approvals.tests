@@ -31,3 +31,9 @@ test "a line that can't be understood is refused, with its number" {
   bad = each("fix", "fix A", "fix A 3..1", "fix A 1..", "fix A 01..9", "fix A 1,2", "../fix A 1")
   expect parse("# Tuesday\n{bad}") fails Mistake { line: some(2), .. }
 }
+
+test "an approval that was pasted in from another editor counts" {
+  expect batch_of("fix A 2\rfirst A 3\r", "3") == "first"
+  expect batch_of("fix A 2 3 # Tuesday\rfirst A 3\r", "3") == "first"
+  expect batch_of("first A 2\r\n\u{feff}fix A 2\r\n", "2") == "fix"
+}
