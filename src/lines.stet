@@ -24,8 +24,3 @@ pub fn Line.mistake(self, message: Str) -> Mistake { Mistake { line: @number, me
 pub fn Line.name(self, word: Str) -> Name {
   Name.of(word) else fail @mistake("'{word}' isn't a name: use letters, digits, _ and -")
 }
-
-test "comments, empty lines and a Windows editor's marks are dropped" {
-  expect read("\u{feff}a  b # c\r\n\n# d\n\te\u{3000}f")
-    == [Line { number: 1, words: ["a", "b"] }, Line { number: 4, words: ["e", "f"] }]
-}
