@@ -26,6 +26,8 @@
 - Only the pictures that the sheet uses have to be there.
 - Names are compared exactly, so `a` isn't `A` and `07` isn't `7`. No drawing can be called `blank`
   or `repeat`.
+- In the two text files, any of Unicode's line breaks ends a line, including a lone CR. A byte order
+  mark at the start of any line is ignored.
 - A take that isn't approved, or an approval that no frame uses, gets a note and doesn't block.
 - A drawing that's sent again unchanged is relinked, but its frames aren't redone. One that's edited
   in place stays approved and shows through its links at once, and its frames are redone.

@@ -9,14 +9,23 @@ pub data Mistake { line: Int?, message: Text }
 // Returns the lines that have any words, without their comments.
 pub fn read(text: Str) -> List<Line> {
   var found = List<Line>()
-  for index, line in text.trim_prefix("\u{feff}").lines() {
-    // A Japanese keyboard types a wide space.
-    plain = line.cut('#').0.replace("\u{3000}", " ")
+  for index, line in with_plain_endings(text).lines() {
+    // A file that's appended brings its byte order mark. A Japanese keyboard types a wide space.
+    plain = line.trim_prefix("\u{feff}").cut('#').0.replace("\u{3000}", " ")
     words = plain.words().map(word => Text(word))
     if not words.is_empty() { found.push(Line { number: index + 1, words }) }
   }
 
   found
+}
+
+// All the other ways to end a line in Unicode. CR LF has to come before CR.
+const other_endings: List<Text> = ["\r\n", "\r", "\u{b}", "\u{c}", "\u{85}", "\u{2028}", "\u{2029}"]
+
+fn with_plain_endings(text: Str) -> Text {
+  var plain = Text(text)
+  for ending in other_endings { plain = plain.replace(ending, "\n") }
+  plain
 }
 
 pub fn Line.mistake(self, message: Str) -> Mistake { Mistake { line: @number, message } }
