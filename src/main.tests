@@ -376,6 +376,8 @@ test "a damaged record isn't trusted" with scenarios {
     (was, now) = each(
       ("}", ""),
       (`"frames":5`, `"frames":6`),
+      (`"number":1`, `"number":9223372036854775807`),
+      (`"number":1`, `"number":-5`),
       (`"sky":`, `"sea":`),
       (`"BG"`, `".."`),
       (`"BG"`, `"A"`),
@@ -383,6 +385,7 @@ test "a damaged record isn't trusted" with scenarios {
     )
 
     write_file("cut/frames/.build.json", record.replace(was, now))
+    if each(true, false) { approve_retake() }
     result = run_command("build cut")
     expect result.exit_code == 2 and result.stderr.contains(".build.json is damaged")
   })
