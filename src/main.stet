@@ -1,4 +1,6 @@
 // The command line, the messages and the exit codes.
+must only panic explicitly
+
 import cli
 import file_details
 import io
