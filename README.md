@@ -121,6 +121,9 @@ there. So those names aren't safe for a drawing.
 Only tested: that anything else in the frames folder stops a build before it starts, and that a file
 saved at any moment of a build is kept, whether in frames/ or in the old folder as it's cleared.
 
+**No crashes.** Proved: nothing in a shot's files can make the program's own code overflow a number
+or index out of range.
+
 **The rest** is only tested: the exit codes, the notes, the reasons for a block, the list of changes
 and what `links` prints. Whole builds are also compared with a plain model of a studio. The record
 of the last build, and the links themselves, are checked on every `plan` and `build`.

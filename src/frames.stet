@@ -47,6 +47,7 @@ pub fn inspect(shot: io.Folder) -> Built {
   claim if succeeds and result.last is some(build) {
     last read_record returned recorded
       and recorded == build
+      and build.number < Int.max_value()
       and last broken_links(_, checked) returned broken
       and checked == build.plan
       and broken == result.broken
@@ -73,10 +74,16 @@ spec fn was_absent(name: Str) -> Bool {
 }
 
 fn read_record(folder: io.Folder) -> Build? {
+  claim if succeeds and result is some(found) { 1 <= found.number < Int.max_value() }
+
+  path = folder.name_of(record_file)
   saved = folder.read(record_file) catch io.Error { reason: :missing, .. } { return none }
-  json.decode_saved<Build>(saved) catch e {
-    fail BadRecord { path: folder.name_of(record_file), reason: "{e}" }
+  build = json.decode_saved<Build>(saved) catch e { fail BadRecord { path, reason: "{e}" } }
+  if build.number < 1 or build.number == Int.max_value() {
+    fail BadRecord { path, reason: "its number is {build.number}" }
   }
+
+  build
 }
 
 fn refuse_strangers(folder: io.Folder, last: Build?) {

@@ -35,6 +35,8 @@ pub fn link_name(plan: Plan, track: Track, at: Size) -> Text {
 
 // The picture that a frame's link leads to.
 pub fn source_path(plan: Plan, track: Track, at: Size) -> Text {
+  require at < track.cels.size
+
   claim result == picture_file(track, at, plan.format)
 
   :drawing(drawing, chosen) = track.link(at) else return blank_path(plan.format)
@@ -43,6 +45,8 @@ pub fn source_path(plan: Plan, track: Track, at: Size) -> Text {
 
 // What a frame's link holds. It's relative, so that the shot can be moved.
 pub fn link_target(plan: Plan, track: Track, at: Size) -> Text {
+  require at < track.cels.size
+
   claim result == "../../" + picture_file(track, at, plan.format)
 
   "../../{source_path(plan, track, at)}"

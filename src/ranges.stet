@@ -79,9 +79,13 @@ fn describe_range(range: Range) -> Text {
 
 // Groups frames 1 to `count` by a key, leaving out those that have none. `key_at` gets 0 for
 // frame 1.
-pub fn group<K: Key + Copy + Owned>(count: Int, key_at: fn(Size) -> K?) -> Map<K, Ranges> {
+pub fn group<K: Key + Copy + Owned>(count: Size, key_at: fn(Size) -> K?) -> Map<K, Ranges> {
   var groups = Map<K, Ranges>()
   for at in 0..count {
+    invariant every _, frames in groups {
+      every range in frames.list { range.last <= at }
+    }
+
     if key_at(at) is some(key) { groups.get_or_insert(key, Ranges.new()).add(at + 1) }
   }
 

@@ -19,6 +19,7 @@ pub type Sheet {
 
 // A layer whose lines are still being read.
 type Draft { name: Name, shot_frames: Count, cels: List<Cel> = [], open_repeats: List<Repeat> = [] }
+  claim every repeat in @open_repeats { repeat.start <= @cels.size }
 
 type Repeat { line: Line, start: Size, extent: Extent }
 type Extent = times(Count) | frames(Count)
@@ -63,6 +64,8 @@ fn parse_header(header: [Line]) -> (Count, Name) {
 }
 
 fn parse_layer(start: Line, body: [Line], shot_frames: Count) -> Layer {
+  require start.words.size == 2
+
   claim if succeeds { result.cels.size == shot_frames }
 
   var draft = Draft { name: start.name(start.words[1]), shot_frames }
