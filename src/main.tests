@@ -480,6 +480,17 @@ test "the list starts again if it's removed, and keeps the frames to discard too
   })
 }
 
+test "a list that was edited by hand gets the next build on a new line" with scenarios {
+  with_shot(() => {
+    expect run_command("build cut").exit_code == 0
+    write_file("cut/frames/redo.txt", "Build 1\n  Combine: frames 4-5")
+    approve_retake()
+    expect run_command("build cut").exit_code == 0
+    expect read_file("cut/frames/redo.txt")
+      == "Build 1\n  Combine: frames 4-5\nBuild 2\n  Combine: frames 2, 4\n"
+  })
+}
+
 // `plan` shows the state, since it reads the record and checks every link against it.
 test "whatever fails, a first build is made whole or not at all" with scenarios {
   with_shot(() => check_all_or_nothing("build cut", reads: ["plan cut"]))
