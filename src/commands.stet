@@ -32,6 +32,16 @@ pub fn build(path: Path) {
     last shot.read returned read_shot and read_shot.plan == made.plan
   }
 
+  // The list loses nothing, and this build's entry starts a line of its own.
+  claim before frames.install(_, made, saved) {
+    last frames.inspect returned found
+      and saved.starts_with(found.log)
+      and last report.log_entry(_, from, to) returned entry
+      and from == found
+      and to == made.plan
+      and (saved == entry or saved.ends_with("\n" + entry))
+  }
+
   // It either installs the plan, or finds that the plan is already there.
   claim if succeeds {
     frames.install returned _

@@ -148,7 +148,7 @@ spec fn was_intact(track: Track, at: Int, format: Name) -> Bool {
 // Replaces the frames folder, whole or not at all. The caller has to hold the shot's lock, and to
 // have called `tidy`.
 pub fn install(shot: io.Folder, build: Build, log: [u8]) {
-  claim before stage(_, staged, _) { staged == build }
+  claim before stage(_, staged, saved) { staged == build and saved == log }
 
   // Only a finished folder takes the place of the last build.
   claim before io.Folder.swap(_, _, _) { stage returned _ }
@@ -213,6 +213,12 @@ fn stage(shot: io.Folder, build: Build, log: [u8]) {
   claim if succeeds {
     any io.Folder.save(_, path, saved) returned _ {
       path == ".frames.new/.build.json" and json.spells(saved, build)
+    }
+  }
+
+  claim if succeeds {
+    any io.Folder.save(_, path, saved) returned _ {
+      path == ".frames.new/redo.txt" and saved == log
     }
   }
 
