@@ -70,10 +70,14 @@ pub fn build(path: Path) {
   if built.is_up_to_date(plan) { return output.print(notices + [up_to_date]) }
 
   number = (built.last?.number else 0) + 1
-  log = concat([built.log, report.log_entry(number, built, plan)])
+  log = with_entry(built.log, report.log_entry(number, built, plan))
   output.print(notices + report.summary(built, plan)) catch error { fail Unreported { error } }
   frames.install(folder, Build { number, plan }, log)
   output.print(["Made build {number}."])
+}
+
+fn with_entry(log: [u8], entry: Str) -> List<u8> {
+  concat([log, if log.is_empty() or log.ends_with("\n") { "" } else { "\n" }, entry])
 }
 
 pub fn links(path: Path) -> List<Text> {
