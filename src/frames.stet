@@ -58,6 +58,12 @@ pub fn inspect(shot: io.Folder) -> Built {
     last read_record returned none or (was_absent(frames_folder) and was_absent(aside_folder))
   }
 
+  // The list of frames to combine only starts again if it's gone.
+  claim if succeeds and result.last is not none {
+    was_missing("redo.txt")
+      or any io.Folder.read(_, path) returned text { path == "redo.txt" and text == result.log }
+  }
+
   has_frames = shot.exists(frames_folder)
   if not has_frames and not shot.exists(aside_folder) { return Built { last: none } }
 
@@ -73,8 +79,15 @@ spec fn was_absent(name: Str) -> Bool {
   any io.Folder.exists(_, path) returned false { path == name }
 }
 
+spec fn was_missing(name: Str) -> Bool {
+  any io.Folder.read(_, path) failed error { path == name and error.reason is :missing }
+}
+
 fn read_record(folder: io.Folder) -> Build? {
   claim if succeeds and result is some(found) { 1 <= found.number < Int.max_value() }
+
+  // A record that can't be read isn't taken for a missing one.
+  claim if succeeds and result is none { was_missing(".build.json") }
 
   path = folder.name_of(record_file)
   saved = folder.read(record_file) catch io.Error { reason: :missing, .. } { return none }
@@ -121,6 +134,13 @@ fn broken_links(folder: io.Folder, plan: Plan) -> List<BrokenLink> {
     }
   }
 
+  // A frame is listed only if one of its links was missing, or led somewhere else.
+  claim if succeeds {
+    every link in result {
+      any track in plan.tracks { was_broken(track, link.frame - 1, plan.format) }
+    }
+  }
+
   var broken = List<BrokenLink>()
   for track in plan.tracks {
     for at in 0..plan.frames {
@@ -143,6 +163,16 @@ spec fn was_intact(track: Track, at: Int, format: Name) -> Bool {
     name == layout.frame_file(track.name, at + 1, format)
       and target == "../../" + layout.picture_file(track, at, format)
   }
+}
+
+spec fn was_broken(track: Track, at: Int, format: Name) -> Bool {
+  link = layout.frame_file(track.name, at + 1, format)
+  (any file_details.link_target_in(_, name) failed error {
+    name == link and error.reason is :missing
+  })
+    or any file_details.link_target_in(_, name) returned target {
+      name == link and target != "../../" + layout.picture_file(track, at, format)
+    }
 }
 
 // Replaces the frames folder, whole or not at all. The caller has to hold the shot's lock, and to

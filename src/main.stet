@@ -104,6 +104,12 @@ const exit_trouble: u8 = 2
 const exit_closed_pipe: u8 = 141
 
 fn run(command: Command) {
+  // Only `build` changes anything, and each command works on the shot that was named.
+  claim never uses files except [commands.preview, commands.build, commands.links]
+  claim before commands.preview(path) { command is :plan(shot) and path == shot.path() }
+  claim before commands.build(path) { command is :build(shot) and path == shot.path() }
+  claim before commands.links(path) { command is :links(shot) and path == shot.path() }
+
   claim never uses Console except [output.print]
   claim if succeeds {
     match command {
