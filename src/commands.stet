@@ -97,6 +97,7 @@ pub spec fn reports_the_work(lines: [Text]) -> Bool {
     and if is_in_place(built, current.plan) {
       lines.last() == "Up to date."
     } else {
-      any line in lines { report.says_what_to_combine(line, built, current.plan) }
+      (any line in lines { report.says_what_to_combine(line, built, current.plan) })
+        and report.says_what_to_discard(lines, built, current.plan)
     }
 }

@@ -53,9 +53,21 @@ pub spec fn says_what_to_combine(line: [u8], built: Built, next: Plan) -> Bool {
   }
 }
 
+// If the shot got shorter, one of the lines lists exactly the frames that it no longer has.
+pub spec fn says_what_to_discard(lines: [Text], built: Built, next: Plan) -> Bool {
+  if built.last is some(last) and last.plan.frames > next.frames {
+    any line in lines {
+      line.bytes.strip_prefix("Discard: ") is some(text) and every frame: Int {
+        ranges.lists(text, frame) == (next.frames < frame <= last.plan.frames)
+      }
+    }
+  }
+}
+
 // What a build changes, and what's then to be done.
 pub fn summary(built: Built, next: Plan) -> List<Text> {
   claim any line in result { says_what_to_combine(line, built, next) }
+  claim says_what_to_discard(result, built, next)
 
   mends =
     built.broken.map(link => "{layout.frames_folder}/{link.name} was removed or changed by hand")
@@ -63,22 +75,18 @@ pub fn summary(built: Built, next: Plan) -> List<Text> {
 }
 
 pub fn log_entry(number: Int, built: Built, next: Plan) -> Text {
+  claim any work(from, to) returned lines {
+    from == built and to == next and result.ends_with("\n  " + lines.join("\n  ") + "\n")
+  }
+
   "Build {number}\n  {work(built, next).join("\n  ")}\n"
 }
 
 fn work(built: Built, next: Plan) -> List<Text> {
   claim result.first() is some(line) and says_what_to_combine(line, built, next)
-
-  // The only other line lists the frames that the shot no longer has.
-  claim if built.last is some(last) and last.plan.frames > next.frames {
-    result is [_, line]
-      and line.bytes.strip_prefix("Discard: ") is some(text)
-      and every frame: Int {
-        ranges.lists(text, frame) == (next.frames < frame <= last.plan.frames)
-      }
-  } else {
-    result.size == 1
-  }
+  claim says_what_to_discard(result, built, next)
+  claim result.size
+    == if built.last is some(last) and last.plan.frames > next.frames { 2 } else { 1 }
 
   broken = Set.of(built.broken.map(link => link.frame))
   stale = redo.frames_to_redo(built.last?.plan, next, broken)
