@@ -611,10 +611,11 @@ test "a batch that can't be listed doesn't stop a shot that doesn't need it" wit
 
 test "a batch's name can't send commands to the terminal" with scenarios {
   with_shot(() => {
-    write_file("cut/batches/fix\u{1b}c/A/2.png", "new")
-    main_host().run_function(() => file_details.chmod("cut/batches/fix\u{1b}c", 0))
-    output = run_command("plan cut").stdout
-    expect output.starts_with("Note: cut/batches/fix") and not output.contains("\u{1b}")
+    mark = each("\u{1b}", "\r", "\u{9b}", "\u{202e}")
+    write_file("cut/batches/fix{mark}c/A/2.png", "new")
+    main_host().run_function(() => file_details.chmod("cut/batches/fix{mark}c", 0))
+    shown = run_command("plan cut").stdout
+    expect shown.starts_with("Note: cut/batches/fix") and not shown.contains(mark)
   })
 }
 

@@ -1,7 +1,6 @@
 // Reads a shot's folder, and makes its plan. Nothing here writes.
 import codec
 import io
-import printf
 import sha256 { Sha256 }
 import system
 import ./approvals { Approval, approved_batch }
@@ -99,7 +98,7 @@ pub fn Shot.notices(self, folder: io.Folder) -> List<Text> {
   }
 
   delivered = entries.map(entry => "{layout.batches_folder}/{entry.name}")
-  notices.all(@plan, @approvals, delivered) + unread.map(text => printf.replace_control_chars(text))
+  notices.all(@plan, @approvals, delivered) + unread
 }
 
 // Looks for just the pictures that the sheet uses, and reads each once.
