@@ -8,6 +8,14 @@
   would then bring back the old drawing unnoticed.
 - **Redone since when?** Since the last build. The program can't tell which builds were combined, so
   frames/redo.txt keeps every build's list.
+- **Should a stray word in approved.txt block the shot?** It only gets a note, since an approved
+  drawing may have been cut from the sheet. So `fix A 2 not 3`, or the same with a wide `＃` in
+  place of `not`, approves drawing 3 as well.
+- **Does a drawing that's edited in place need a new approval?** It stays approved and shows through
+  its links at once, and its frames are redone. The alternative is to block the shot.
+- **How many approvals can a shot have?** The spec gives no size, and time grows with the drawings
+  times the lines of approved.txt. With a line for each drawing, 9,600 take under a second and 57,600
+  half a minute. As ranges, those take a second. More would call for an index.
 
 ## Rules that must always hold
 1. Every layer has exactly the shot's frame count, including its blanks, and each frame shows what
@@ -29,8 +37,7 @@
 - In the two text files, any of Unicode's line breaks ends a line, including a lone CR. A byte order
   mark at the start of any line is ignored.
 - A take that isn't approved, or an approval that no frame uses, gets a note and doesn't block.
-- A drawing that's sent again unchanged is relinked, but its frames aren't redone. One that's edited
-  in place stays approved and shows through its links at once, and its frames are redone.
+- A drawing that's sent again unchanged is relinked, but its frames aren't redone.
 - A blank is taken to be clear. So adding, removing or reordering layers redoes only the frames
   whose stack of drawings changes. Editing the blank picture redoes the frames that have a blank.
 - When a shot gets shorter, the frames past its end are listed under `Discard`.
@@ -42,11 +49,13 @@
   names it and exits with 2, though the new links are in place.
 - A build prints its changes before it makes them, and `Made build N.` once all is done. If it can't
   print the changes, it builds nothing and exits with 2. Otherwise a closed pipe is a quiet 141.
-- A frames/redo.txt that was removed starts again with the next build.
+- A frames/redo.txt that was removed starts again with the next build. It can be edited, but an edit
+  that's saved during a build may be lost.
 - A build makes every link anew, in .frames.new, and swaps that folder in. On a disk that can't
   swap folders, the frames folder is missing for a moment, or after a crash until the next `build`,
   even a blocked one. Meanwhile `plan` compares with the last build in .frames.old, and may say
   `Up to date.`
 - Frame numbers have four digits, and more from 10000 on. There's no limit on a shot's length but
   memory, and running out ends the program with exit code 102.
-- Commands on the same shot wait for a build that's under way, except for `links`.
+- Commands on the same shot wait for a build that's under way, except for `links`. That includes a
+  build whose output is waiting for its reader.

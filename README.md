@@ -54,8 +54,9 @@ The last command prints:
 | `frames/LAYER/0001.png` | Built: a relative symbolic link for each frame |
 | `frames/redo.txt` | Built: the frames to combine after each build |
 
-Names are made of letters, digits, `_` and `-`, and may be in any script. In both text files, `#`
-starts a comment, and indentation doesn't matter.
+Names are made of letters, digits, `_` and `-`, and may be in any script. Punctuation outside ASCII
+counts as part of a name. In both text files, `#` starts a comment, but the wide `＃` doesn't, and
+indentation doesn't matter.
 
 **sheet.txt** starts with `frames N`, and `format tga` or the like if the pictures aren't png. The
 layers follow, from the bottom of the stack up, and each has to add up to exactly N frames.
@@ -103,14 +104,15 @@ its drawings, if the other pictures are as they were.
 - The `Combine` line that `plan` and `build` print reads back as exactly those frames. They print
   `Up to date.` in its place only if the plan is the last build's, and all of its links are right.
 - `build` prints that line before it installs anything, so a build that's cut short can't lose it.
+- If the shot got shorter, a `Discard` line is printed too, with exactly the frames that it lost.
+- A build adds those lines to redo.txt, after all that it read there.
 
-Only tested: that a sound link isn't taken for a broken one, that the record of the last build reads
-back as it was saved, and redo.txt. The `Discard` line's frames are proved, but that it's printed is
-only tested.
+Only tested: that the record of the last build reads back as it was saved.
 
 **Whole or not at all (6).** Proved: `plan` and `links` write no files, and `build` swaps a folder
 in only after making all of its links. That the frames folder is the old one or the new one after a
-kill, a power cut, a failing disk or another build is only tested, by simulating those.
+kill, a power cut, a failing disk or another build is only tested, by simulating those. On a disk
+that can't swap folders, it can also be missing until the next `build`.
 
 **Nobody's drawing is changed or deleted (7).** Proved: the program writes and deletes only in
 .frames.new, and renames only frames, .frames.old, .frames.new and what's in that. It deletes a
