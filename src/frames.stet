@@ -291,6 +291,8 @@ fn clear_staging(shot: io.Folder) {
   // Backward, so that a folder comes after what's in it.
   for entry in reverse list_leftovers(shot, staging_folder) {
     path = "{staging_folder}/{entry.name}"
+
+    // So the claim on removals sees the name that was found to be disposable.
     prove path.strip_prefix(".frames.new/") is some(name) and name == entry.name
     match entry.stat.kind {
       :folder => _ = shot.remove_folder_if_empty(path, durable: false)

@@ -13,9 +13,9 @@ proof fn word_reads_back(range: Range, frame: Int) {
   claim spans(word_for(range), frame) == (range.first <= frame <= range.last)
   claim not word_for(range).has(',') and not word_for(range).has(' ')
 
-  // The number at each end reads back.
+  // The first number reads back.
   int_reads_back(range.first, 0)
-  int_reads_back(range.last, 0)
+  int_reads_back(range.last, 0)  // So does the last.
 }
 
 // `lead` is what comes between the last comma and the word.
