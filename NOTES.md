@@ -9,8 +9,7 @@
 - **Redone since when?** Since the last build. The program can't tell which builds were combined, so
   frames/redo.txt keeps every build's list.
 - **Should a stray word in approved.txt block the shot?** It only gets a note, since an approved
-  drawing may have been cut from the sheet. So `fix A 2 not 3`, or the same with a wide `＃` in
-  place of `not`, approves drawing 3 as well.
+  drawing may have been cut from the sheet. So `fix A 2 not 3` approves drawing 3 as well.
 - **Does a drawing that's edited in place need a new approval?** It stays approved and shows through
   its links at once, and its frames are redone. The alternative is to block the shot.
 - **How many approvals can a shot have?** The spec gives no size, and time grows with the drawings
@@ -27,6 +26,7 @@
    build.
 6. A build happens whole or not at all, and a preview changes nothing.
 7. Nobody's drawing is ever changed or deleted.
+8. Nothing in a comment, of either width, changes any answer.
 
 ## Other rules
 - An empty picture file counts as missing. A link, a pipe or a folder in a picture's place is an

@@ -55,8 +55,9 @@ The last command prints:
 | `frames/redo.txt` | Built: the frames to combine after each build |
 
 Names are made of letters, digits, `_` and `-`, and may be in any script. Punctuation outside ASCII
-counts as part of a name. In both text files, `#` starts a comment, but the wide `＃` doesn't, and
-indentation doesn't matter.
+counts as part of a name, except for the wide `＃`. In both text files, the first `#` or `＃` on a
+line starts a comment, even in the middle of a word, and indentation doesn't matter. If a shot was
+built with `＃` in a name, change that name in the text files and the batches, and build again.
 
 **sheet.txt** starts with `frames N`, and `format tga` or the like if the pictures aren't png. The
 layers follow, from the bottom of the stack up, and each has to add up to exactly N frames.

@@ -10,9 +10,10 @@ pub data Mistake { line: Int?, message: Text }
 pub fn read(text: Str) -> List<Line> {
   var found = List<Line>()
   for index, line in with_plain_endings(text).lines() {
-    // A file that's appended brings its byte order mark. A Japanese keyboard types a wide space.
-    plain = line.trim_prefix("\u{feff}").cut('#').0.replace("\u{3000}", " ")
-    words = plain.words().map(word => Text(word))
+    // A file that's appended brings its byte order mark. A Japanese keyboard types a wide space
+    // and a wide ＃.
+    plain = line.trim_prefix("\u{feff}").replace("\u{3000}", " ").replace("\u{ff03}", "#")
+    words = plain.cut('#').0.words().map(word => Text(word))
     if not words.is_empty() { found.push(Line { number: index + 1, words }) }
   }
 

@@ -1,6 +1,7 @@
 // The names of layers, drawings, batches and formats.
 
-// A name becomes part of a path, so it has no dots or slashes.
+// A name becomes part of a path, so it has no dots or slashes. It may have a wide ＃, which starts
+// a comment in the text files, since the record of an earlier build can hold such a name.
 pub type Name = Text where is_name(it)
 
 pub fn is_name(word: Str) -> Bool { not word.is_empty() and word.char_list().all(is_name_char) }
