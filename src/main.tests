@@ -506,11 +506,74 @@ test "whatever fails, a retake is swapped in whole or not at all" with scenarios
   })
 }
 
+const frames_missing = "frames is missing, and a build will put it back"
+
+// As a crash leaves it, on a disk that can't swap folders.
+fn set_frames_aside() {
+  main_host().run_function(() => io.rename("cut/frames", "cut/.frames.old"))
+}
+
+test "a plan says that the frames folder is missing, and leaves it to a build" with scenarios {
+  with_shot(() => {
+    expect run_command("build cut").exit_code == 0
+    links = run_command("links cut")
+    set_frames_aside()
+    before = (names_in_shot(), files_in_shot(), links_on_disk())
+    expect run_command("plan cut") == printed([frames_missing, "Combine: nothing"])
+    expect run_command("links cut") == links
+    expect (names_in_shot(), files_in_shot(), links_on_disk()) == before
+
+    expect run_command("build cut") == printed(["Up to date."])
+    expect pictures("A") == first_pictures
+    expect run_command("plan cut") == printed(["Up to date."])
+  })
+}
+
+test "a missing frames folder is reported after the notes, and before the changes" with scenarios {
+  with_shot(() => {
+    write_file("cut/sheet.txt", "frames 1\nlayer A\n1 for 1\n")
+    write_file("cut/approved.txt", "first A 1 9\nfix A 1\n")
+    write_file("cut/batches/first/A/1.png", "a1\n")
+    write_file("cut/batches/fix/A/1.png", "b1\n")
+    write_file("cut/.frames.old/.build.json", record_of("first", "A", "1"))
+    expect run_command("plan cut") == printed([
+      "Note: approved.txt:1: no frame uses A 9",
+      frames_missing,
+      "layer A, frame 1: batches/fix/A/1.png replaces batches/first/A/1.png",
+      "frames/A/0001.png was removed or changed by hand",
+      "Combine: frame 1",
+    ])
+  })
+}
+
+test "a missing frames folder doesn't hide frames to discard, a block or a mistake" with scenarios {
+  with_shot(() => {
+    write_file("cut/sheet.txt", "frames 3\nlayer A\n1 for 3")
+    write_file("cut/approved.txt", "first A 1")
+    expect run_command("build cut").exit_code == 0
+    set_frames_aside()
+
+    write_file("cut/sheet.txt", "frames 1\nlayer A\n1 for 1")
+    expect run_command("plan cut") == printed([
+      frames_missing,
+      "layer A, frames 2-3: remove batches/first/A/1.png",
+      "Combine: nothing",
+      "Discard: frames 2-3",
+    ])
+
+    write_file("cut/approved.txt", "")
+    expect run_command("plan cut")
+      == refused(1, ["the shot is blocked", "  layer A, frame 1: drawing 1 isn't approved"])
+    write_file("cut/sheet.txt", "frames 1")
+    expect run_command("plan cut") == refused(2, ["cut/sheet.txt: the sheet has no layers"])
+  })
+}
+
 test "a frames folder that a crash left aside is put back, even if the shot is blocked"
     with scenarios {
   with_shot(() => {
     expect run_command("build cut").exit_code == 0
-    main_host().run_function(() => io.rename("cut/frames", "cut/.frames.old"))
+    set_frames_aside()
     write_file("cut/approved.txt", "")
     expect run_command("build cut").exit_code == 1
     expect names_in_shot() == "approved.txt batches blank.png frames sheet.txt"
