@@ -293,7 +293,7 @@ fn clear_staging(shot: io.Folder) {
     path = "{staging_folder}/{entry.name}"
 
     // So the claim on removals sees the name that was found to be disposable.
-    prove path.strip_prefix(".frames.new/") is some(name) and name == entry.name
+    proof staged_name_reads_back(path, entry.name)
     match entry.stat.kind {
       :folder => _ = shot.remove_folder_if_empty(path, durable: false)
       :file => shot.remove(path, durable: false)
@@ -305,6 +305,12 @@ fn clear_staging(shot: io.Folder) {
     _ = list_leftovers(shot, staging_folder)  // This names any file that has just been saved.
     fail shot.error(staging_folder, :not_empty)
   }
+}
+
+proof fn staged_name_reads_back(path: Str, name: Str) {
+  require path == ".frames.new/" + name
+
+  claim path.strip_prefix(".frames.new/") is some(rest) and rest == name
 }
 
 // A save can replace a link between any check and its removal, so it's moved before it's checked.
