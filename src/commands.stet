@@ -54,6 +54,8 @@ pub fn build(path: Path) {
     any output.print(lines) returned _ { reports_the_work(lines) }
   }
 
+  claim before output.print(lines) { hides_no_bad_link(lines) }
+
   // The only other thing that it prints is that the build is in.
   claim before output.print(lines) {
     reports_the_work(lines)
@@ -88,6 +90,12 @@ pub fn links(path: Path) -> List<Text> {
 
 spec fn is_in_place(built: Built, plan: Plan) -> Bool {
   built.last is some(last) and last.plan == plan and built.broken.is_empty()
+}
+
+pub spec fn hides_no_bad_link(lines: [Text]) -> Bool {
+  if lines.has("Up to date.") {
+    last shot.read returned current and frames.has_every_link(current.plan)
+  }
 }
 
 // The lines compare the shot that was read with the build that was found.

@@ -42,6 +42,7 @@ pub data BadRecord { path: Text, reason: Text }
 
 pub fn inspect(shot: io.Folder) -> Built {
   claim never uses files except [files.read]
+  claim before io.Folder.subfolder(top, _) { top.name == shot.name }
 
   // The last build is the one in the record, and its links have been checked.
   claim if succeeds and result.last is some(build) {
@@ -51,6 +52,11 @@ pub fn inspect(shot: io.Folder) -> Built {
       and last broken_links(_, checked) returned broken
       and checked == build.plan
       and broken == result.broken
+  }
+
+  // A build is only up to date if its links are where a compositor looks for them.
+  claim if succeeds and result.last is some(build) and result.is_up_to_date(build.plan) {
+    has_every_link(build.plan)
   }
 
   // A build is only taken for the first if there's no record, or no folder to hold one.
@@ -73,6 +79,15 @@ pub fn inspect(shot: io.Folder) -> Built {
   build = last else return Built { last: none }
   log = folder.read(log_file) catch io.Error { reason: :missing, .. } { [] }
   Built { last: build, broken: broken_links(folder, build.plan), log }
+}
+
+// Each of the plan's links was read in the frames folder itself, and led to the right picture.
+pub spec fn has_every_link(plan: Plan) -> Bool {
+  any io.Folder.subfolder(_, path) returned folder {
+    path == "frames" and every track in plan.tracks {
+      every at in 0..plan.frames { was_intact(folder, track, at, plan.format) }
+    }
+  }
 }
 
 spec fn was_absent(name: Str) -> Bool {
@@ -129,7 +144,7 @@ fn broken_links(folder: io.Folder, plan: Plan) -> List<BrokenLink> {
   claim if succeeds {
     every track in plan.tracks {
       every at in 0..plan.frames {
-        (any link in result { link.frame == at + 1 }) or was_intact(track, at, plan.format)
+        (any link in result { link.frame == at + 1 }) or was_intact(folder, track, at, plan.format)
       }
     }
   }
@@ -158,9 +173,10 @@ fn broken_links(folder: io.Folder, plan: Plan) -> List<BrokenLink> {
   broken
 }
 
-spec fn was_intact(track: Track, at: Int, format: Name) -> Bool {
-  any file_details.link_target_in(_, name) returned target {
-    name == layout.frame_file(track.name, at + 1, format)
+spec fn was_intact(folder: io.Folder, track: Track, at: Int, format: Name) -> Bool {
+  any file_details.link_target_in(top, name) returned target {
+    top.name == folder.name
+      and name == layout.frame_file(track.name, at + 1, format)
       and target == "../../" + layout.picture_file(track, at, format)
   }
 }

@@ -81,6 +81,9 @@ claim before frames.install(_, _, _) {
   any output.print(lines) returned _ { commands.reports_the_work(lines) }
 }
 
+// Nobody is told that there's nothing to build while a frame has no link, or the wrong one.
+claim before output.print(lines) { commands.hides_no_bad_link(lines) }
+
 // No command gets round the claims on `frames.install`.
 claim never uses file_details.make_symlink_below except [frames.stage]
 claim never uses frames.stage except [frames.install]

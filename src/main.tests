@@ -569,6 +569,46 @@ test "a missing frames folder doesn't hide frames to discard, a block or a mista
   })
 }
 
+type Condition = absent | empty | whole | link_removed | link_redirected
+
+// Makes a folder as the build of one frame left it, or as it was changed since.
+fn make_build_folder(name: Str, condition: Condition) {
+  if condition is :absent { return }
+
+  main_host().run_function(() => {
+    cut = io.Folder.open_to_edit("cut")
+    cut.make_folders(name)
+    if condition is :empty { return }
+
+    cut.save("{name}/.build.json", record_of("first", "A", "1"))
+    cut.make_folders("{name}/A")
+    if condition is :link_removed { return }
+
+    picture = if condition is :whole { "batches/first/A/1.png" } else { "blank.png" }
+    file_details.make_symlink_below(cut, "{name}/A/0001.png", "../../{picture}")
+  })
+}
+
+test "whatever is set aside, only a whole frames folder is up to date" with scenarios {
+  with_shot(() => {
+    write_file("cut/sheet.txt", "frames 1\nlayer A\n1 for 1")
+    write_file("cut/approved.txt", "first A 1")
+    write_file("cut/batches/first/A/1.png", "a1\n")
+    (in_place, aside) = (each(Condition.all), each(Condition.all))
+    make_build_folder("frames", in_place)
+    make_build_folder(".frames.old", aside)
+
+    plan = run_command("plan cut")
+    expect plan.exit_code == 0
+    expect plan.stdout.contains("Up to date.") == (in_place is :whole)
+    expect plan.stdout.contains(frames_missing) == (in_place is :absent and aside is not :absent)
+
+    build = run_command("build cut")
+    expect build.exit_code == 0 and not build.stdout.contains(frames_missing)
+    expect pictures("A") == "a1\n"
+  })
+}
+
 test "a frames folder that a crash left aside is put back, even if the shot is blocked"
     with scenarios {
   with_shot(() => {

@@ -5,6 +5,8 @@ import ./plans { Plan }
 
 // `delivered` has the path of everything in the batches.
 pub fn all(plan: Plan, approvals: [Approval], delivered: [Text]) -> List<Text> {
+  claim every line in result { line.starts_with("Note: ") }
+
   idle_approvals(plan, approvals) + unapproved_takes(plan, approvals, delivered)
 }
 

@@ -32,6 +32,8 @@ fn why_missing(approvals: [Approval], layer: Name, cel: Cel, format: Name) -> Te
 }
 
 pub fn links(plan: Plan) -> List<Text> {
+  claim not result.has("Up to date.")
+
   var lines = List<Text>()
   for track in plan.tracks {
     for at in 0..plan.frames {
@@ -68,6 +70,7 @@ pub spec fn says_what_to_discard(lines: [Text], built: Built, next: Plan) -> Boo
 pub fn summary(built: Built, next: Plan) -> List<Text> {
   claim any line in result { says_what_to_combine(line, built, next) }
   claim says_what_to_discard(result, built, next)
+  claim not result.has("Up to date.")
 
   mends =
     built.broken.map(link => "{layout.frames_folder}/{link.name} was removed or changed by hand")

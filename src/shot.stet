@@ -88,6 +88,10 @@ fn read_approvals(folder: io.Folder) -> List<Approval> {
 
 // A batch that can't be listed, perhaps because it's still arriving, only gets a notice too.
 pub fn Shot.notices(self, folder: io.Folder) -> List<Text> {
+  claim if succeeds {
+    every line in result { line.starts_with("Note: ") }
+  }
+
   var unread = List<Text>()
   entries = folder.walk(
     layout.batches_folder,
