@@ -27,6 +27,7 @@
 6. A build happens whole or not at all, and a preview changes nothing.
 7. Nobody's drawing is ever changed or deleted.
 8. Nothing in a comment, of either width, changes any answer.
+9. `Up to date.` is printed only when every link is there, and right, in the frames folder itself.
 
 ## Other rules
 - An empty picture file counts as missing. A link, a pipe or a folder in a picture's place is an
@@ -53,8 +54,9 @@
   that's saved during a build may be lost.
 - A build makes every link anew, in .frames.new, and swaps that folder in. On a disk that can't
   swap folders, the frames folder is missing for a moment, or after a crash until the next `build`,
-  even a blocked one. Meanwhile `plan` compares with the last build in .frames.old, and may say
-  `Up to date.`
+  even a blocked one.
+- While frames is missing and .frames.old is there, even empty, `plan` says so and exits with 0.
+  `build` puts the folder back without a word, so it prints `Up to date.` if nothing else differs.
 - Frame numbers have four digits, and more from 10000 on. There's no limit on a shot's length but
   memory, and running out ends the program with exit code 102.
 - Commands on the same shot wait for a build that's under way, except for `links`. That includes a

@@ -74,6 +74,10 @@ layers follow, from the bottom of the stack up, and each has to add up to exactl
 range of drawings. The last line that names a drawing wins, so add a line to approve a retake, and
 remove it to go back.
 
+**After a crash** on a disk that can't swap folders, `frames` may be left as `.frames.old`. `plan`
+then prints `frames is missing, and a build will put it back`, and compares with the build in
+`.frames.old`. If nothing else differs, it ends with `Combine: nothing`.
+
 ## What's proved, and what's tested
 The proofs hold for every input. They take Stet's library as given, such as that a rename renames,
 and they don't cover a crash or running out of memory. That a good shot on a sound disk does get
@@ -97,13 +101,15 @@ that was hashed.
 **Retakes (4).** Proved: one more approval changes no link in the plan but those of frames that show
 its drawings, if the other pictures are as they were.
 
-**Frames to combine (5).** Proved:
+**Frames to combine (5, 9).** Proved:
 - Pictures are compared by the SHA-256 of the whole file, if nobody changes it while it's read.
 - A frame is listed if a drawing in it was added, removed or changed, if two swapped places in the
   stack, if it has or had a blank and the two builds use different blank pictures, if one of its
   links is broken, or if the last build didn't have it. No other frame is listed.
 - The `Combine` line that `plan` and `build` print reads back as exactly those frames. They print
-  `Up to date.` in its place only if the plan is the last build's, and all of its links are right.
+  `Up to date.` in its place only if the plan is the last build's.
+- No command prints `Up to date.` unless it has read every one of the plan's links in the frames
+  folder itself, and each led to the right picture.
 - `build` prints that line before it installs anything, so a build that's cut short can't lose it.
 - If the shot got shorter, a `Discard` line is printed too, with exactly the frames that it lost.
 - A build adds those lines to redo.txt, after all that it read there.
@@ -113,7 +119,8 @@ Only tested: that the record of the last build reads back as it was saved.
 **Whole or not at all (6).** Proved: `plan` and `links` write no files, and `build` swaps a folder
 in only after making all of its links. That the frames folder is the old one or the new one after a
 kill, a power cut, a failing disk or another build is only tested, by simulating those. On a disk
-that can't swap folders, it can also be missing until the next `build`.
+that can't swap folders, it can also be missing until the next `build`. Proved: if `plan` finds it
+missing and .frames.old there, and doesn't fail, it says so between the notes and the changes.
 
 **Nobody's drawing is changed or deleted (7).** Proved: the program writes and deletes only in
 .frames.new, and renames only frames, .frames.old, .frames.new and what's in that. It deletes a
@@ -123,6 +130,8 @@ there. So those names aren't safe for a drawing.
 
 Only tested: that anything else in the frames folder stops a build before it starts, and that a file
 saved at any moment of a build is kept, whether in frames/ or in the old folder as it's cleared.
+
+**Comments (8).** That nothing in a comment is read is only tested, on generated lines.
 
 **No crashes.** Proved: nothing in a shot's files can make the program's own code overflow a number
 or index out of range.

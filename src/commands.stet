@@ -8,6 +8,7 @@ import ./report
 import ./shot
 
 const up_to_date = "Up to date."
+const frames_missing = "frames is missing, and a build will put it back"
 
 // A build stopped because it couldn't say what it was going to change.
 pub data Unreported { error: io.Error }
@@ -16,6 +17,20 @@ pub fn preview(path: Path) -> List<Text> {
   claim never uses files except [files.read, io.Folder.lock]
   claim if succeeds { reports_the_work(result) }
 
+  // A missing frames folder is reported between the notes and the changes.
+  claim if succeeds {
+    last shot.Shot.notices returned notes
+      and last frames.inspect returned found
+      and ((result == notes + ["Up to date."] and not found.is_set_aside)
+        or (last report.summary returned changes
+          and result
+            == if found.is_set_aside {
+              notes + ["frames is missing, and a build will put it back"] + changes
+            } else {
+              notes + changes
+            }))
+  }
+
   folder = io.Folder.open_to_read(path)
   _lock = folder.lock(shared: true)
   current = shot.read(folder)
@@ -23,7 +38,8 @@ pub fn preview(path: Path) -> List<Text> {
   built = frames.inspect(folder)
   if built.is_up_to_date(plan) { return notices + [up_to_date] }
 
-  notices + report.summary(built, plan)
+  warnings: List<Text> = if built.is_set_aside { [frames_missing] } else { [] }
+  notices + warnings + report.summary(built, plan)
 }
 
 pub fn build(path: Path) {
@@ -89,7 +105,10 @@ pub fn links(path: Path) -> List<Text> {
 }
 
 spec fn is_in_place(built: Built, plan: Plan) -> Bool {
-  built.last is some(last) and last.plan == plan and built.broken.is_empty()
+  built.last is some(last)
+    and last.plan == plan
+    and built.broken.is_empty()
+    and not built.is_set_aside
 }
 
 pub spec fn hides_no_bad_link(lines: [Text]) -> Bool {

@@ -32,9 +32,16 @@ Build is Json { is_saved = true }
 pub data BrokenLink { name: Text, frame: Int }
 
 // What's in the frames folder.
-pub data Built { last: Build?, broken: List<BrokenLink> = [], log: List<u8> = [] }
+pub data Built {
+  last: Build?,
+  broken: List<BrokenLink> = [],
+  log: List<u8> = [],
+  is_set_aside: Bool = false,  // the folder is missing, and this is what's in .frames.old
+}
 
-pub fn Built.is_up_to_date(self, plan: Plan) -> Bool { @last?.plan == plan and @broken.is_empty() }
+pub fn Built.is_up_to_date(self, plan: Plan) -> Bool {
+  not @is_set_aside and @last?.plan == plan and @broken.is_empty()
+}
 
 // Things in the frames folder that no build made, and that a build would destroy.
 pub data Strangers { paths: List<Text> }
@@ -64,6 +71,10 @@ pub fn inspect(shot: io.Folder) -> Built {
     last read_record returned none or (was_absent(frames_folder) and was_absent(aside_folder))
   }
 
+  claim if succeeds {
+    result.is_set_aside == (was_absent("frames") and not was_absent(".frames.old"))
+  }
+
   // The list of frames to combine only starts again if it's gone.
   claim if succeeds and result.last is not none {
     was_missing("redo.txt")
@@ -71,14 +82,15 @@ pub fn inspect(shot: io.Folder) -> Built {
   }
 
   has_frames = shot.exists(frames_folder)
-  if not has_frames and not shot.exists(aside_folder) { return Built { last: none } }
+  is_set_aside = not has_frames and shot.exists(aside_folder)
+  if not has_frames and not is_set_aside { return Built { last: none } }
 
   folder = shot.subfolder(if has_frames { frames_folder } else { aside_folder })
   last = read_record(folder)
   refuse_strangers(folder, last)
-  build = last else return Built { last: none }
+  build = last else return Built { last: none, is_set_aside }
   log = folder.read(log_file) catch io.Error { reason: :missing, .. } { [] }
-  Built { last: build, broken: broken_links(folder, build.plan), log }
+  Built { last: build, broken: broken_links(folder, build.plan), log, is_set_aside }
 }
 
 // Each of the plan's links was read in the frames folder itself, and led to the right picture.

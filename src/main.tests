@@ -24,7 +24,9 @@ const timing = """
 const first_approvals = "first BG sky\nfirst A 1..2\n"
 
 // Runs a test on a machine with one shot, in the folder `cut`.
-fn with_shot(scene: fn()) {
+fn with_shot(scene: fn()) { with_shot_and_program(main, scene) }
+
+fn with_shot_and_program(program: concurrent fn() -> u8, scene: fn()) {
   files: [(Str, [u8])] = [
     ("cut/sheet.txt", timing),
     ("cut/approved.txt", first_approvals),
@@ -34,7 +36,7 @@ fn with_shot(scene: fn()) {
     ("cut/batches/first/A/2.png", "mouth open"),
   ]
 
-  scenarios.run(main, autostart: false, files: files, scene)
+  scenarios.run(program, autostart: false, files: files, scene)
 }
 
 fn printed(lines: [Str]) -> CommandResult { CommandResult { stdout: lines.join("\n") + "\n" } }
@@ -498,8 +500,7 @@ test "whatever fails, a first build is made whole or not at all" with scenarios 
 
 test "whatever fails, a retake is swapped in whole or not at all" with scenarios {
   with_shot(() => {
-    can_swap = each(true, false)
-    main_host().edit_disk(disk => disk.supports_swaps = can_swap)
+    main_host().edit_disk(disk => disk.supports_swaps = true)
     expect run_command("build cut").exit_code == 0
     approve_retake()
     check_all_or_nothing("build cut", reads: ["plan cut"])
@@ -507,6 +508,31 @@ test "whatever fails, a retake is swapped in whole or not at all" with scenarios
 }
 
 const frames_missing = "frames is missing, and a build will put it back"
+
+// The program, with one more command. `compare` is `plan` without the line on a missing folder.
+fn main_with_compare() -> u8 {
+  [command, folder] = Env.args() else return main()
+  if command != "compare" { return main() }
+
+  lines = commands.preview("{folder}") catch _ { return exit_trouble }
+  for line in lines {
+    if line != frames_missing { Console.print(line) }
+  }
+
+  0
+}
+
+// Here a crash may leave the old build set aside, and it has to be whole there too.
+test "whatever fails on a disk that can't swap, a retake goes in whole or not at all"
+    with scenarios {
+  with_shot_and_program(main_with_compare, () => {
+    main_host().edit_disk(disk => disk.supports_swaps = false)
+    expect run_command("build cut").exit_code == 0
+    approve_retake()
+    expect run_command("compare cut") == run_command("plan cut")
+    check_all_or_nothing("build cut", reads: ["compare cut"])
+  })
+}
 
 // As a crash leaves it, on a disk that can't swap folders.
 fn set_frames_aside() {

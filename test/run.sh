@@ -39,6 +39,14 @@ expect_text out 'Up to date.'
 [ "$(echo $(cat 'カット 42'/frames/A/*))" = 'rough rough clear' ]
 mv 'カット 42' cut
 
+# A frames folder that a crash left aside is reported by plan, and put back by build.
+mv cut/frames cut/.frames.old
+expect_exit 0 "$PROGRAM" plan cut
+printf 'frames is missing, and a build will put it back\nCombine: nothing\n' | cmp - out
+[ ! -e cut/frames ]
+expect_exit 0 "$PROGRAM" build cut
+[ "$(echo $(cat cut/frames/A/*))" = 'rough rough clear' ]
+
 # An edit is noticed even if the file keeps its size and time.
 cp -p cut/batches/first/A/1.png stamp
 echo clean > cut/batches/first/A/1.png
