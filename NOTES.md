@@ -1,20 +1,9 @@
 # Notes
 
 ## Open questions about the spec
-- **What does a blank frame link to?** The spec wants a link for every frame, and names no picture
-  format or size. So the studio supplies one clear picture with the shot, and blanks link to that.
-- **What makes a drawing approved?** A line that names it in the shot's list of approvals. A whole
-  batch can't be approved without naming its drawings, since a file that was lost from the batch
-  would then bring back the old drawing unnoticed.
-- **Redone since when?** Since the last build. The program can't tell which builds were combined, so
-  frames/redo.txt keeps every build's list.
-- **Should a stray word in approved.txt block the shot?** It only gets a note, since an approved
-  drawing may have been cut from the sheet. So `fix A 2 not 3` approves drawing 3 as well.
-- **Does a drawing that's edited in place need a new approval?** It stays approved and shows through
-  its links at once, and its frames are redone. The alternative is to block the shot.
-- **How many approvals can a shot have?** The spec gives no size, and time grows with the drawings
-  times the lines of approved.txt. With a line for each drawing, 9,600 take under a second and 57,600
-  half a minute. As ranges, those take a second. More would call for an index.
+- **May a comment hold bytes that aren't UTF-8?** A text file with any, as in one saved as Shift JIS,
+  is refused whole with exit code 2, since its comments can't be told from its words without knowing
+  its encoding. So rule 8 is taken to be about UTF-8 files.
 
 ## Rules that must always hold
 1. Every layer has exactly the shot's frame count, including its blanks, and each frame shows what
@@ -30,6 +19,18 @@
 9. `Up to date.` is printed only when every link is there, and right, in the frames folder itself.
 
 ## Other rules
+The owner has settled these:
+- A blank frame links to the clear picture that the studio supplies.
+- Only a line that names a drawing approves it, so a batch can't be approved as a whole.
+- The `Combine` line compares with the last build, whether or not that one was combined.
+- A stray word among a line's drawings gets a note and doesn't block, since it can't be told from a
+  drawing that was cut.
+- A drawing that's edited in place stays approved, and its frames are redone.
+- Time may grow with the drawings times the lines of approved.txt. With a line for each drawing,
+  57,600 take about half a minute.
+- An edit of frames/redo.txt that's saved during a build may be lost, as that file is the program's.
+
+These are the program's own choices:
 - An empty picture file counts as missing. A link, a pipe or a folder in a picture's place is an
   error, with exit code 2.
 - Only the pictures that the sheet uses have to be there.
@@ -50,8 +51,8 @@
   names it and exits with 2, though the new links are in place.
 - A build prints its changes before it makes them, and `Made build N.` once all is done. If it can't
   print the changes, it builds nothing and exits with 2. Otherwise a closed pipe is a quiet 141.
-- A frames/redo.txt that was removed starts again with the next build. It can be edited, but an edit
-  that's saved during a build may be lost.
+- A frames/redo.txt that was removed starts again with the next build. It can be edited between
+  builds.
 - A build makes every link anew, in .frames.new, and swaps that folder in. On a disk that can't
   swap folders, the frames folder is missing for a moment, or after a crash until the next `build`,
   even a blocked one.

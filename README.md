@@ -74,6 +74,10 @@ layers follow, from the bottom of the stack up, and each has to add up to exactl
 range of drawings. The last line that names a drawing wins, so add a line to approve a retake, and
 remove it to go back.
 
+**Beware: `fix A 2 not 3` approves drawing 3.** Every word after the layer is taken for a drawing,
+and one that no frame uses, such as `not`, only gets a note. Put a remark in a comment, as in
+`fix A 2 # not 3`.
+
 **After a crash** on a disk that can't swap folders, `frames` may be left as `.frames.old`. `plan`
 then prints `frames is missing, and a build will put it back`, and compares with the build in
 `.frames.old`. If nothing else differs, it ends with `Combine: nothing`.
