@@ -114,7 +114,8 @@ its drawings, if the other pictures are as they were.
   `Up to date.` in its place only if the plan is the last build's.
 - No command prints `Up to date.` unless it has read every one of the plan's links in the frames
   folder itself, and each led to the right picture.
-- `build` prints that line before it installs anything, so a build that's cut short can't lose it.
+- `build` prints the `Combine` line before it installs anything, so a build that's cut short can't
+  lose it.
 - If the shot got shorter, a `Discard` line is printed too, with exactly the frames that it lost.
 - A build adds those lines to redo.txt, after all that it read there.
 
