@@ -1,9 +1,14 @@
 # Notes
 
 ## Open questions about the spec
-- **May a comment hold bytes that aren't UTF-8?** A text file with any, as in one saved as Shift JIS,
-  is refused whole with exit code 2, since its comments can't be told from its words without knowing
-  its encoding. So rule 8 is taken to be about UTF-8 files.
+- **Should a report be turned away if the blank picture was edited while a frame had no blank?** If a
+  frame loses its blank layer, the picture is edited, and the layer comes back, no build lists that
+  frame. So work from before all three is recorded, as the ticket words it, and rule 10 then relies
+  on a blank being clear.
+- **Should a late report cast doubt on newer copies?** Work from an old build may overwrite a source
+  just before someone copies it for the last build. The source loses its record when that work is
+  reported, but the copy keeps its own. So rule 10 takes it that nobody overwrites a source while
+  it's being copied from.
 
 ## Rules that must always hold
 1. Every layer has exactly the shot's frame count, including its blanks, and each frame shows what
@@ -17,6 +22,10 @@
 7. Nobody's drawing is ever changed or deleted.
 8. Nothing in a comment, of either width, changes any answer.
 9. `Up to date.` is printed only when every link is there, and right, in the frames folder itself.
+10. Once all work so far has been reported, doing what `todo` says leaves every frame looking as the
+    last build has it, with the copies made in any order after the combining.
+11. `todo` never asks for a frame that's right to be combined or overwritten.
+12. A report is recorded whole or not at all, and no crash in `done` or `build` loses an earlier one.
 
 ## Other rules
 The owner has settled these:
@@ -29,6 +38,16 @@ The owner has settled these:
 - Time may grow with the drawings times the lines of approved.txt. With a line for each drawing,
   57,600 take about half a minute.
 - An edit of frames/redo.txt that's saved during a build may be lost, as that file is the program's.
+- A text file that isn't UTF-8 is refused with exit code 2, even for a comment.
+- A reported frame is turned away, and loses its record, if a build after BUILD listed it under
+  `Combine` or `Discard`, or listed a frame that was alike to it just before that build.
+- A frame is right if it has a record, and the rules of the `Combine` line wouldn't list it between
+  the build that it matches and the last build. Discarding it or mending its link removes the record.
+- `done` and `todo` fail wherever `plan` would, with its exit code, and say `build first` wherever
+  else it wouldn't print `Up to date.` A failure prints nothing on standard output, and records
+  nothing.
+- A shot that was built before there were records has none, and its last build counts as having
+  listed every frame.
 
 These are the program's own choices:
 - An empty picture file counts as missing. A link, a pipe or a folder in a picture's place is an
@@ -62,3 +81,12 @@ These are the program's own choices:
   memory, and running out ends the program with exit code 102.
 - Commands on the same shot wait for a build that's under way, except for `links`. That includes a
   build whose output is waiting for its reader.
+- `done` looks at the shot before BUILD and FRAMES, so a blocked shot exits with 1 whatever they say.
+- FRAMES may be several arguments. Spare commas and leading zeros are ignored, and `all` has to stand
+  alone.
+- If `done` can't finish saving a report, or can't print its answer, it puts the earlier records
+  back. If the disk fails for that too, the whole report may stay.
+- The records are in frames/.build.json. `done` writes the new one in .frames.new, and first clears
+  what a crashed build left. Someone's file there stops a build, but not a report.
+- Build numbers start again when the frames folder is removed, so work from before then mustn't be
+  reported.
