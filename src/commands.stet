@@ -13,6 +13,9 @@ const frames_missing = "frames is missing, and a build will put it back"
 // A build stopped because it couldn't say what it was going to change.
 pub data Unreported { error: io.Error }
 
+// The frames folder isn't what a build would make now.
+pub data NotBuilt {}
+
 pub fn preview(path: Path) -> List<Text> {
   claim never uses files except [files.read, io.Folder.lock]
   claim if succeeds { reports_the_work(result) }
@@ -102,6 +105,31 @@ pub fn links(path: Path) -> List<Text> {
   claim never uses files except [files.read]
 
   report.links(shot.read(io.Folder.open_to_read(path)).plan)
+}
+
+pub fn outstanding(path: Path) -> List<Text> {
+  claim never uses files except [files.read, io.Folder.lock]
+
+  folder = io.Folder.open_to_read(path)
+  _lock = folder.lock(shared: true)
+  report.outstanding(current_build(folder))
+}
+
+// Returns the last build, if `plan` would call it up to date. The caller has to hold the shot's
+// lock.
+fn current_build(folder: io.Folder) -> Build {
+  claim if succeeds {
+    last shot.read returned current
+      and last frames.inspect returned found
+      and is_in_place(found, current.plan)
+      and found.last == result
+  }
+
+  current = shot.read(folder)
+  _ = current.notices(folder)  // These aren't printed, but `plan` can fail in looking for them.
+  built = frames.inspect(folder)
+  if not built.is_up_to_date(current.plan) { fail NotBuilt {} }
+  built.last else fail NotBuilt {}
 }
 
 spec fn is_in_place(built: Built, plan: Plan) -> Bool {

@@ -15,6 +15,7 @@ type Command =
   | plan(shot: cli.File)   // preview the changes, and the frames to combine again
   | build(shot: cli.File)  // make or update the frames folder
   | links(shot: cli.File)  // list every link that a build would make
+  | todo(shot: cli.File)   // list the frames that are still to be combined
 
 Command is cli.Cli
 
@@ -108,10 +109,16 @@ const exit_closed_pipe: u8 = 141
 
 fn run(command: Command) {
   // Only `build` changes anything, and each command works on the shot that was named.
-  claim never uses files except [commands.preview, commands.build, commands.links]
+  claim never uses files except [
+    commands.preview,
+    commands.build,
+    commands.links,
+    commands.outstanding,
+  ]
   claim before commands.preview(path) { command is :plan(shot) and path == shot.path() }
   claim before commands.build(path) { command is :build(shot) and path == shot.path() }
   claim before commands.links(path) { command is :links(shot) and path == shot.path() }
+  claim before commands.outstanding(path) { command is :todo(shot) and path == shot.path() }
 
   claim never uses Console except [output.print]
   claim if succeeds {
@@ -119,6 +126,7 @@ fn run(command: Command) {
       :plan(_) => last commands.preview returned lines and io.printed() == output.page_of(lines)
       :build(_) => commands.build returned _
       :links(_) => last commands.links returned lines and io.printed() == output.page_of(lines)
+      :todo(_) => last commands.outstanding returned lines and io.printed() == output.page_of(lines)
     }
   }
 
@@ -126,6 +134,7 @@ fn run(command: Command) {
     :plan(shot) => output.print(commands.preview(shot.path()))
     :build(shot) => commands.build(shot.path())
     :links(shot) => output.print(commands.links(shot.path()))
+    :todo(shot) => output.print(commands.outstanding(shot.path()))
   }
 }
 
@@ -157,6 +166,7 @@ fn main() -> u8 {
         exit_trouble,
         "nothing was built, since its changes couldn't be printed ({unreported.error.unquoted()})",
       )
+      commands.NotBuilt(_) => complain(exit_trouble, "the shot isn't up to date, so build first")
       io.Error(error) if error.reason is :closed => exit_closed_pipe
       io.Error(error) => complain(exit_trouble, error.unquoted())
     }

@@ -865,6 +865,82 @@ test "a shot that was built with a wide ＃ in a name opens once that's renamed"
   })
 }
 
+const build_first = "the shot isn't up to date, so build first"
+
+test "todo lists every frame of a new build, with no notes, and changes nothing" with scenarios {
+  with_shot(() => {
+    write_file("cut/batches/fix/A/2.png", "not approved")
+    expect run_command("build cut").stdout.starts_with("Note: ")
+    before = shot_on_disk()
+    expect run_command("todo cut") == printed(["Build 1 ends at frame 5.", "Combine: frames 1-5"])
+    expect shot_on_disk() == before
+  })
+}
+
+// Everything in the shot, with what each file or link holds.
+fn shot_on_disk() -> List<(Text, List<u8>)> {
+  main_host().run_function(() => {
+    cut = io.Folder.open_to_read("cut")
+    cut.walk(enter: _ => true).map(entry => {
+      held: List<u8> = match entry.stat.kind {
+        :file => cut.read(entry.name)
+        :link => file_details.link_target_in(cut, entry.name)
+        else => []
+      }
+
+      (entry.name, held)
+    })
+  })
+}
+
+fn remove_from_shot(path: Str) {
+  main_host().run_function(() => io.Folder.open_to_edit("cut").remove_tree(path))
+}
+
+type Drift = frames_removed | set_aside | link_removed | retake | sent_again | edited
+
+test "todo says to build first if the shot isn't up to date" with scenarios {
+  with_shot(() => {
+    expect run_command("build cut").exit_code == 0
+    match each(Drift.all) {
+      :frames_removed => remove_from_shot("frames")
+      :set_aside => set_frames_aside()
+      :link_removed => remove_from_shot("frames/A/0003.png")
+      :retake => approve_retake()
+      :sent_again => {
+        approve_retake()
+        write_file("cut/batches/fix/A/2.png", "mouth open")
+      }
+      :edited => write_file("cut/blank.png", "wider")
+    }
+
+    before = shot_on_disk()
+    expect run_command("todo cut") == refused(2, [build_first])
+    expect shot_on_disk() == before
+  })
+}
+
+test "todo fails wherever plan does, in the same way" with scenarios {
+  with_shot(() => {
+    write_file("cut/sheet.txt", "frames 1\nlayer A\nblank for 1")
+    remove_from_shot("batches")
+    expect run_command("build cut").exit_code == 0
+    (path, exit_code) = each(
+      ("blank.png", 1),
+      ("sheet.txt", 2),
+      ("batches", 2),
+      ("frames/mine.png", 2),
+      ("frames/.build.json", 2),
+    )
+
+    write_file("cut/{path}", "")
+    (plan, before) = (run_command("plan cut"), shot_on_disk())
+    expect plan.exit_code == exit_code and plan.stdout == ""
+    expect run_command("todo cut") == plan
+    expect shot_on_disk() == before
+  })
+}
+
 // A model of a studio, written from the spec. It has two layers, whose drawings are 1 and 2, and 0
 // stands for a blank.
 type Index = Int where 0 <= it <= 1

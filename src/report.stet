@@ -1,7 +1,7 @@
 // Words what the command tells its user.
 import ./approvals { Approval, approved_batch }
 import ./changes
-import ./frames { Built }
+import ./frames { Build, Built }
 import ./layout
 import ./names { Name }
 import ./plans { Delivery, Inventory, Plan }
@@ -99,4 +99,11 @@ fn work(built: Built, next: Plan) -> List<Text> {
   }
 
   lines
+}
+
+pub fn outstanding(build: Build) -> List<Text> {
+  [
+    "Build {build.number} ends at frame {build.plan.frames}.",
+    "Combine: {ranges.describe_span(1, build.plan.frames)}",
+  ]
 }
