@@ -4,6 +4,7 @@ import io
 import ./frames { Build, Built }
 import ./output
 import ./plans { Plan }
+import ./progress
 import ./report
 import ./shot
 
@@ -90,11 +91,11 @@ pub fn build(path: Path) {
   frames.tidy(folder)
   if built.is_up_to_date(plan) { return output.print(notices + [up_to_date]) }
 
-  number = (built.last?.number else 0) + 1
-  log = with_entry(built.log, report.log_entry(number, built, plan))
+  next = progress.next_build(built, plan)
+  log = with_entry(built.log, report.log_entry(next.number, built, plan))
   output.print(notices + report.summary(built, plan)) catch error { fail Unreported { error } }
-  frames.install(folder, Build { number, plan }, log)
-  output.print(["Made build {number}."])
+  frames.install(folder, next, log)
+  output.print(["Made build {next.number}."])
 }
 
 fn with_entry(log: [u8], entry: Str) -> List<u8> {

@@ -7,6 +7,7 @@ import system
 import ./layout { frames_folder }
 import ./names { Name }
 import ./plans { Plan, Track }
+import ./redo { Look }
 
 const record_file = ".build.json"
 
@@ -25,8 +26,18 @@ const dropped_link = ".frames.new/.dropped"
 // File browsers leave these behind, and nobody will miss them.
 const litter: List<Text> = [".DS_Store", "Thumbs.db"]
 
-pub data Build { number: Int, plan: Plan }
+// There's a mark for each frame, unless the build was made before there were any.
+pub data Build { number: Int, plan: Plan, marks: List<Mark> = [] }
 Build is Json { is_saved = true }
+
+// What's known about the combining of one frame.
+pub data Mark {
+  changed_in: Int,         // the latest build that listed it, or a frame that was alike to it
+  combined: Look? = none,  // its record, which is how it looked in the build that it matches
+}
+
+// `at` is 0 for frame 1. A build with no marks counts as having listed every frame.
+pub fn Build.mark(self, at: Size) -> Mark { @marks.get(at) else Mark { changed_in: @number } }
 
 // A link that the last build made, and that has since been removed or pointed elsewhere.
 pub data BrokenLink { name: Text, frame: Int }
@@ -121,6 +132,11 @@ fn read_record(folder: io.Folder) -> Build? {
   build = json.decode_saved<Build>(saved) catch e { fail BadRecord { path, reason: "{e}" } }
   if build.number < 1 or build.number == Int.max_value() {
     fail BadRecord { path, reason: "its number is {build.number}" }
+  }
+
+  has_every_mark = build.marks.is_empty() or build.marks.size == build.plan.frames
+  if not has_every_mark or build.marks.any(mark => not (1 <= mark.changed_in <= build.number)) {
+    fail BadRecord { path, reason: "its marks don't fit its frames and its number" }
   }
 
   build

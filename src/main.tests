@@ -380,6 +380,9 @@ test "a damaged record isn't trusted" with scenarios {
       (`"frames":5`, `"frames":6`),
       (`"number":1`, `"number":9223372036854775807`),
       (`"number":1`, `"number":-5`),
+      (`"changed_in":1`, `"changed_in":2`),
+      (`"changed_in":1`, `"changed_in":0`),
+      (`"marks":[`, `"marks":[{"changed_in":1},`),
       (`"sky":`, `"sea":`),
       (`"BG"`, `".."`),
       (`"BG"`, `"A"`),

@@ -1,12 +1,22 @@
 // Works out which frames have to be combined again. It compares what's in the pictures, so a
 // drawing that was sent again unchanged costs nothing, and one that was edited in place is noticed.
+import json { Json }
 import ./names { Name }
 import ./plans { Digest, Plan, Track }
 import ./ranges { Ranges }
 import ./timeline { Cel }
 
 // A drawing as the compositor sees it.
-data Ink { layer: Name, digest: Digest }
+pub data Ink { layer: Name, digest: Digest }
+
+// All that it takes to compare one frame of a build with the same frame of another.
+pub data Look {
+  drawings: List<Ink>,
+  has_blank: Bool,
+  blank: Digest?,  // the build's blank picture, even if this frame doesn't show it
+}
+
+pub Look is Json
 
 // `broken` has the frames with a link that's no longer as the last build left it. They may have
 // been combined from the wrong picture.
@@ -17,29 +27,37 @@ pub fn frames_to_redo(last: Plan?, next: Plan, broken: Set<Int>) -> Ranges {
 
   var redo = Ranges.new()
   for at in 0..next.frames {
-    if broken.has(at + 1) or not can_keep(last, next, at) { redo.add(at + 1) }
+    if must_redo(last, next, broken, at) { redo.add(at + 1) }
   }
 
   redo
 }
 
-// Whether the frame that was combined from the last build is still right. `at` is 0 for frame 1.
-fn can_keep(last: Plan?, next: Plan, at: Size) -> Bool {
+// `at` is 0 for frame 1.
+pub fn must_redo(last: read Plan?, next: Plan, broken: Set<Int>, at: Size) -> Bool {
   require at < next.frames
 
-  claim result == (last is some(built) and at < built.frames and looks_the_same(built, next, at))
+  claim result == is_stale(last, next, at + 1, broken.has(at + 1))
 
-  before = last else return false
-  if at >= before.frames { return false }
-  if blank_was_edited(before, next) and (has_blank(before, at) or has_blank(next, at)) {
-    return false
-  }
-
-  stack(before, at) == stack(next, at)
+  before = last else return true
+  broken.has(at + 1) or at >= before.frames or not look(before, at).will_do_for(look(next, at))
 }
 
-// The drawings in a frame, from the bottom up. A blank adds nothing.
-fn stack(plan: Plan, at: Size) -> List<Ink> {
+pub fn look(plan: Plan, at: Size) -> Look {
+  require at < plan.frames
+
+  Look { drawings: stack(plan, at), has_blank: has_blank(plan, at), blank: plan.blank }
+}
+
+// Whether a frame that was combined with this look can be kept.
+pub fn Look.will_do_for(self, next: Look) -> Bool {
+  blank_was_edited = @blank is some(was) and next.blank is some(now) and was != now
+  @drawings == next.drawings and not (blank_was_edited and (@has_blank or next.has_blank))
+}
+
+// The drawings in a frame, from the bottom up. A blank adds nothing. No two layers share a name, so
+// two frames of a plan are alike exactly when their stacks are equal.
+pub fn stack(plan: Plan, at: Size) -> List<Ink> {
   require at < plan.frames
 
   plan.tracks.filter_map(track => ink(track, at))
@@ -56,10 +74,6 @@ fn has_blank(plan: Plan, at: Size) -> Bool {
   require at < plan.frames
 
   plan.tracks.any(track => track.cels[at] is :blank)
-}
-
-fn blank_was_edited(last: Plan, next: Plan) -> Bool {
-  last.blank is some(was) and next.blank is some(now) and was != now
 }
 
 // Whether this frame of the next plan may look different from the last build's.
