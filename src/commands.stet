@@ -1,6 +1,7 @@
-// The commands. Each takes a shot's folder. `build` prints as it goes, and the others return the
-// lines to print.
+// The commands. Each takes a shot's folder. `build` and `done` print for themselves, and the others
+// return the lines to print.
 import io
+import ./arguments
 import ./frames { Build, Built }
 import ./output
 import ./plans { Plan }
@@ -114,6 +115,16 @@ pub fn outstanding(path: Path) -> List<Text> {
   folder = io.Folder.open_to_read(path)
   _lock = folder.lock(shared: true)
   report.outstanding(current_build(folder))
+}
+
+pub fn done(path: Path, build_word: Str, frame_words: [Text]) {
+  folder = io.Folder.open_to_edit(path)
+  _lock = folder.lock()
+  last = current_build(folder)
+  began = arguments.build_number(build_word, last.number)
+  receipt = progress.record(last, began, arguments.frames(frame_words, last.plan.frames))
+  frames.rewrite_record(folder, receipt.build)
+  output.print(report.receipt(receipt, began))
 }
 
 // Returns the last build, if `plan` would call it up to date. The caller has to hold the shot's

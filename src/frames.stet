@@ -315,6 +315,17 @@ spec fn is_link_for(track: Track, at: Int, format: Name, link: Str, target: Str)
     and target == "../../" + layout.picture_file(track, at, format)
 }
 
+// Replaces the record of the build that's in place, whole or not at all. The caller has to hold the
+// shot's lock.
+pub fn rewrite_record(shot: io.Folder, build: Build) {
+  // A save that's cut short leaves a file behind, which would be a stranger in the frames folder.
+  draft = "{staging_folder}/{record_file}"
+  shot.make_folders(staging_folder, durable: false)
+  shot.save(draft, json.encode(build), durable: false)
+  shot.rename(draft, "{frames_folder}/{record_file}")
+  _ = shot.remove_folder_if_empty(staging_folder, durable: false)
+}
+
 // Clears up after a build, even one that was cut short, and makes sure that the frames folder will
 // survive a power cut. The caller has to hold the shot's lock.
 pub fn tidy(shot: io.Folder) {

@@ -4,18 +4,21 @@ must only panic explicitly
 import cli
 import file_details
 import io
+import ./arguments
 import ./commands
 import ./frames
 import ./output
 import ./shot
 
 // Builds a numbered link for every frame of every layer of a shot, from its timing sheet and its
-// approved drawings.
+// approved drawings, and keeps track of the frames that have been combined.
 type Command =
   | plan(shot: cli.File)   // preview the changes, and the frames to combine again
   | build(shot: cli.File)  // make or update the frames folder
   | links(shot: cli.File)  // list every link that a build would make
   | todo(shot: cli.File)   // list the frames that are still to be combined
+  // record frames as combined, such as 7-9, 12 or all
+  | done(shot: cli.File, build: Text, frames: List<Text>)
 
 Command is cli.Cli
 
@@ -49,7 +52,8 @@ claim before io.Folder.remove_folder_if_empty(top, path) {
 claim before io.Folder.rename(top, from, to, _, into) {
   into is none
     and ((is_built(top, from) and is_built(top, to))
-      or (is_staged(top, from) and to == ".frames.new/.dropped"))
+      or (is_staged(top, from) and to == ".frames.new/.dropped")
+      or (is_shot(top) and from == ".frames.new/.build.json" and to == "frames/.build.json"))
 }
 
 // If a crash left someone's file under that name, it's found before anything is moved over it.
@@ -89,7 +93,13 @@ claim before output.print(lines) { commands.hides_no_bad_link(lines) }
 claim never uses file_details.make_symlink_below except [frames.stage]
 claim never uses frames.stage except [frames.install]
 claim never uses io.Folder.swap except [frames.install]
-claim never uses io.Folder.rename except [frames.install, frames.restore, frames.tidy]
+
+claim never uses io.Folder.rename except [
+  frames.install,
+  frames.restore,
+  frames.tidy,
+  frames.rewrite_record,
+]
 
 spec fn is_shot(folder: io.Folder) -> Bool {
   any io.Folder.open_to_edit returned opened { opened.name == folder.name }
@@ -108,23 +118,31 @@ const exit_trouble: u8 = 2
 const exit_closed_pipe: u8 = 141
 
 fn run(command: Command) {
-  // Only `build` changes anything, and each command works on the shot that was named.
+  // Only `build` and `done` change anything, and each command works on the shot that was named.
   claim never uses files except [
     commands.preview,
     commands.build,
     commands.links,
     commands.outstanding,
+    commands.done,
   ]
   claim before commands.preview(path) { command is :plan(shot) and path == shot.path() }
   claim before commands.build(path) { command is :build(shot) and path == shot.path() }
   claim before commands.links(path) { command is :links(shot) and path == shot.path() }
   claim before commands.outstanding(path) { command is :todo(shot) and path == shot.path() }
+  claim before commands.done(path, began, named) {
+    command is :done(shot, build, frames)
+      and path == shot.path()
+      and began == build
+      and named == frames
+  }
 
   claim never uses Console except [output.print]
   claim if succeeds {
     match command {
       :plan(_) => last commands.preview returned lines and io.printed() == output.page_of(lines)
       :build(_) => commands.build returned _
+      :done(_, _, _) => commands.done returned _
       :links(_) => last commands.links returned lines and io.printed() == output.page_of(lines)
       :todo(_) => last commands.outstanding returned lines and io.printed() == output.page_of(lines)
     }
@@ -135,6 +153,7 @@ fn run(command: Command) {
     :build(shot) => commands.build(shot.path())
     :links(shot) => output.print(commands.links(shot.path()))
     :todo(shot) => output.print(commands.outstanding(shot.path()))
+    :done(shot, build, frames) => commands.done(shot.path(), build, frames)
   }
 }
 
@@ -167,6 +186,7 @@ fn main() -> u8 {
         "nothing was built, since its changes couldn't be printed ({unreported.error.unquoted()})",
       )
       commands.NotBuilt(_) => complain(exit_trouble, "the shot isn't up to date, so build first")
+      arguments.BadArgument(bad) => complain(exit_trouble, bad.message)
       io.Error(error) if error.reason is :closed => exit_closed_pipe
       io.Error(error) => complain(exit_trouble, error.unquoted())
     }

@@ -902,7 +902,7 @@ fn remove_from_shot(path: Str) {
 
 type Drift = frames_removed | set_aside | link_removed | retake | sent_again | edited
 
-test "todo says to build first if the shot isn't up to date" with scenarios {
+test "todo and done say to build first if the shot isn't up to date" with scenarios {
   with_shot(() => {
     expect run_command("build cut").exit_code == 0
     match each(Drift.all) {
@@ -918,12 +918,12 @@ test "todo says to build first if the shot isn't up to date" with scenarios {
     }
 
     before = shot_on_disk()
-    expect run_command("todo cut") == refused(2, [build_first])
+    expect run_command(each("todo cut", "done cut 1 all")) == refused(2, [build_first])
     expect shot_on_disk() == before
   })
 }
 
-test "todo fails wherever plan does, in the same way" with scenarios {
+test "todo and done fail wherever plan does, in the same way" with scenarios {
   with_shot(() => {
     write_file("cut/sheet.txt", "frames 1\nlayer A\nblank for 1")
     remove_from_shot("batches")
@@ -939,8 +939,90 @@ test "todo fails wherever plan does, in the same way" with scenarios {
     write_file("cut/{path}", "")
     (plan, before) = (run_command("plan cut"), shot_on_disk())
     expect plan.exit_code == exit_code and plan.stdout == ""
-    expect run_command("todo cut") == plan
+    expect run_command(each("todo cut", "done cut 1 all", "done cut x", "done cut 9 3-2")) == plan
     expect shot_on_disk() == before
+  })
+}
+
+// The lines of `todo` after its first.
+fn still_to_do() -> Text {
+  result = run_command("todo cut")
+  expect result.exit_code == 0
+  result.stdout.lines()[1..].join("; ")
+}
+
+test "done takes frames off the list, and changes nothing but the record" with scenarios {
+  with_shot(() => {
+    write_file("cut/batches/fix/A/2.png", "not approved")
+    expect run_command("build cut").exit_code == 0
+    (before, plan) = (all_but_the_record(), run_command("plan cut"))
+    expect run_command("done cut 1 '4, 1-2'") == printed(["Recorded: frames 1-2, 4"])
+    expect still_to_do() == "Combine: frames 3, 5"
+    expect run_command("done cut 1 5") == printed(["Recorded: frame 5"])
+    expect still_to_do() == "Combine: frame 3"
+    expect run_command("done cut 1 all") == printed(["Recorded: frames 1-5"])
+    expect run_command("todo cut") == printed(["Build 1 ends at frame 5.", "Combine: nothing"])
+    expect (all_but_the_record(), run_command("plan cut")) == (before, plan)
+  })
+}
+
+fn all_but_the_record() -> List<(Text, List<u8>)> {
+  shot_on_disk().filter(((name, _)) => name != "frames/.build.json")
+}
+
+test "a report from before a retake is turned away, and takes the record with it" with scenarios {
+  with_shot(() => {
+    expect run_command("build cut").exit_code == 0
+    approve_retake()
+    expect run_command("build cut").exit_code == 0
+    expect run_command("done cut 2 all").exit_code == 0
+    expect run_command("done cut 1 2")
+      == printed(["Recorded: nothing", "Changed since build 1: frame 2"])
+    expect still_to_do() == "Combine: frame 2"
+  })
+}
+
+test "a bad BUILD or FRAMES records nothing" with scenarios {
+  with_shot(() => {
+    expect run_command("build cut").exit_code == 0
+    before = shot_on_disk()
+    rest = each("", "1", "1 ''", "0 all", "2 all", "-1 1", "1 1 x", "1 1 -2", "1 1 3-2", "1 1-6")
+    result = run_command("done cut {rest}")
+    expect result.exit_code == 2 and result.stdout == "" and result.stderr != ""
+    expect shot_on_disk() == before
+  })
+}
+
+test "the records don't depend on redo.txt, and go with the frames folder" with scenarios {
+  with_shot(() => {
+    expect run_command("build cut").exit_code == 0
+    expect run_command("done cut 1 all").exit_code == 0
+    approve_retake()
+    expect run_command("build cut").exit_code == 0
+    remove_file("cut/frames/redo.txt")
+    expect run_command("done cut 1 3-4")
+      == printed(["Recorded: frame 3", "Changed since build 1: frame 4"])
+    expect still_to_do() == "Combine: frames 2, 4"
+
+    remove_from_shot("frames")
+    expect run_command("build cut").exit_code == 0
+    expect run_command("todo cut") == printed(["Build 1 ends at frame 5.", "Combine: frames 1-5"])
+  })
+}
+
+test "a shot that was built before there were records takes reports on its last build"
+    with scenarios {
+  with_shot(() => {
+    write_file("cut/sheet.txt", "frames 1\nlayer A\n1 for 1")
+    write_file("cut/batches/first/A/1.png", "a1\n")
+    make_build_folder("frames", :whole)
+    record = record_of("first", "A", "1").replace(`"number":1`, `"number":3`)
+    write_file("cut/frames/.build.json", record)
+    expect run_command("todo cut") == printed(["Build 3 ends at frame 1.", "Combine: frame 1"])
+    expect run_command("done cut 2 all")
+      == printed(["Recorded: nothing", "Changed since build 2: frame 1"])
+    expect run_command("done cut 3 all") == printed(["Recorded: frame 1"])
+    expect still_to_do() == "Combine: nothing"
   })
 }
 

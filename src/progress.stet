@@ -61,3 +61,12 @@ pub fn record(last: Build, began: Int, is_reported: [Bool]) -> Receipt {
 
   Receipt { recorded, turned_away, build: Build { ..last, marks } }
 }
+
+pub fn to_combine(build: Build) -> Ranges {
+  var frames = Ranges.new()
+  for at in 0..build.plan.frames {
+    if not is_right(build, at) { frames.add(at + 1) }
+  }
+
+  frames
+}

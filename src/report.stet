@@ -5,7 +5,8 @@ import ./frames { Build, Built }
 import ./layout
 import ./names { Name }
 import ./plans { Delivery, Inventory, Plan }
-import ./ranges
+import ./progress { Receipt }
+import ./ranges { Ranges }
 import ./redo
 import ./sheet { Sheet }
 import ./timeline { Cel }
@@ -93,7 +94,7 @@ fn work(built: Built, next: Plan) -> List<Text> {
 
   broken = Set.of(built.broken.map(link => link.frame))
   stale = redo.frames_to_redo(built.last?.plan, next, broken)
-  var lines: List<Text> = ["Combine: {if stale.is_empty() { "nothing" } else { stale.describe() }}"]
+  var lines: List<Text> = ["Combine: {list(stale)}"]
   if built.last is some(last) and last.plan.frames > next.frames {
     lines.push("Discard: {ranges.describe_span(next.frames + 1, last.plan.frames)}")
   }
@@ -104,6 +105,19 @@ fn work(built: Built, next: Plan) -> List<Text> {
 pub fn outstanding(build: Build) -> List<Text> {
   [
     "Build {build.number} ends at frame {build.plan.frames}.",
-    "Combine: {ranges.describe_span(1, build.plan.frames)}",
+    "Combine: {list(progress.to_combine(build))}",
   ]
+}
+
+pub fn receipt(taken: Receipt, began: Int) -> List<Text> {
+  var lines: List<Text> = ["Recorded: {list(taken.recorded)}"]
+  if not taken.turned_away.is_empty() {
+    lines.push("Changed since build {began}: {taken.turned_away.describe()}")
+  }
+
+  lines
+}
+
+fn list(frames: Ranges) -> Text {
+  if frames.is_empty() { "nothing" } else { frames.describe() }
 }
