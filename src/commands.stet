@@ -109,12 +109,12 @@ pub fn links(path: Path) -> List<Text> {
   report.links(shot.read(io.Folder.open_to_read(path)).plan)
 }
 
-pub fn outstanding(path: Path) -> List<Text> {
+pub fn outstanding(path: Path, may_copy: Bool) -> List<Text> {
   claim never uses files except [files.read, io.Folder.lock]
 
   folder = io.Folder.open_to_read(path)
   _lock = folder.lock(shared: true)
-  report.outstanding(current_build(folder))
+  report.outstanding(current_build(folder), may_copy)
 }
 
 pub fn done(path: Path, build_word: Str, frame_words: [Text]) {

@@ -1026,6 +1026,58 @@ test "a shot that was built before there were records takes reports on its last 
   })
 }
 
+test "reports outlast a retake that's withdrawn, and holds can be copied" with scenarios {
+  with_shot(() => {
+    top = "frames 12\nlayer BG\nsky for 12\nlayer A\n"
+    approved = "first BG sky\nfirst A 1..3\n"
+    write_file("cut/sheet.txt", "{top}repeat 2 times\n1 for 2\n2 for 2\nend\n3 for 4\n")
+    write_file("cut/approved.txt", approved)
+    for drawing in 1..=3 {
+      write_file("cut/batches/first/A/{drawing}.png", "a{drawing}\n")
+    }
+
+    expect run_command("build cut") == printed([
+      "layer BG, frames 1-12: add batches/first/BG/sky.png",
+      "layer A, frames 1-2, 5-6: add batches/first/A/1.png",
+      "layer A, frames 3-4, 7-8: add batches/first/A/2.png",
+      "layer A, frames 9-12: add batches/first/A/3.png",
+      "Combine: frames 1-12",
+      "Made build 1.",
+    ])
+    expect run_command("done cut 1 9-12, 2-4,3 7") == printed(["Recorded: frames 2-4, 7, 9-12"])
+
+    write_file("cut/sheet.txt", "{top}repeat for 7\n1 for 2\n2 for 2\nend\n3 for 5\n")
+    write_file("cut/approved.txt", "{approved}fix A 3\n")
+    write_file("cut/batches/fix/A/3.png", "b3\n")
+    expect run_command("build cut") == printed([
+      "layer A, frame 8: batches/fix/A/3.png replaces batches/first/A/2.png",
+      "layer A, frames 9-12: batches/fix/A/3.png replaces batches/first/A/3.png",
+      "Combine: frames 8-12",
+      "Made build 2.",
+    ])
+    expect run_command("done cut 1 5-8")
+      == printed(["Recorded: frames 5-6", "Changed since build 1: frames 7-8"])
+    expect run_command("todo cut --copy") == printed([
+      "Build 2 ends at frame 12.",
+      "Combine: frame 8",
+      "Copy frame 2 to frame 1",
+      "Copy frame 3 to frame 7",
+      "Copy frame 8 to frames 9-12",
+    ])
+
+    write_file("cut/approved.txt", approved)
+    expect run_command("done cut 2 all") == refused(2, [build_first])
+    expect run_command("build cut") == printed([
+      "Note: batches/fix/A/3.png isn't approved",
+      "layer A, frames 8-12: batches/first/A/3.png replaces batches/fix/A/3.png",
+      "Combine: frames 8-12",
+      "Made build 3.",
+    ])
+    expect run_command("todo cut")
+      == printed(["Build 3 ends at frame 12.", "Combine: frames 1, 7-8"])
+  })
+}
+
 // A model of a studio, written from the spec. It has two layers, whose drawings are 1 and 2, and 0
 // stands for a blank.
 type Index = Int where 0 <= it <= 1

@@ -62,11 +62,36 @@ pub fn record(last: Build, began: Int, is_reported: [Bool]) -> Receipt {
   Receipt { recorded, turned_away, build: Build { ..last, marks } }
 }
 
-pub fn to_combine(build: Build) -> Ranges {
-  var frames = Ranges.new()
-  for at in 0..build.plan.frames {
-    if not is_right(build, at) { frames.add(at + 1) }
+// What's still to be done. For each frame, `copies` has the frames to copy it to.
+pub data Jobs { combine: Ranges, copies: List<Ranges> }
+
+pub fn jobs(build: Build, may_copy: Bool) -> Jobs {
+  length = build.plan.frames
+  right = List.filled_by(length, at => is_right(build, at))
+  sources = if may_copy {
+    find_sources(List.filled_by(length, at => redo.stack(build.plan, at)), right)
+  } else {
+    List.filled_by(length, at => Size(at))
   }
 
-  frames
+  var combine = Ranges.new(), copies = List.filled(length, Ranges.new())
+  for at, source in sources {
+    if right[at] { continue }
+    if source == at { combine.add(at + 1) } else { copies[source].add(at + 1) }
+  }
+
+  Jobs { combine, copies }
+}
+
+// For each frame, finds the lowest alike frame that's right, or else the lowest alike frame.
+fn find_sources(stacks: [List<redo.Ink>], right: [Bool]) -> List<Size> {
+  require right.size == stacks.size
+
+  var sources = Map<List<redo.Ink>, Size>()
+  for at, stack in stacks {
+    if sources.get(stack) is some(source) and (right[source] or not right[at]) { continue }
+    sources[stack] = at
+  }
+
+  stacks.map(stack => sources[stack])
 }

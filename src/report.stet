@@ -102,11 +102,18 @@ fn work(built: Built, next: Plan) -> List<Text> {
   lines
 }
 
-pub fn outstanding(build: Build) -> List<Text> {
-  [
+pub fn outstanding(build: Build, may_copy: Bool) -> List<Text> {
+  jobs = progress.jobs(build, may_copy)
+  var lines: List<Text> = [
     "Build {build.number} ends at frame {build.plan.frames}.",
-    "Combine: {list(progress.to_combine(build))}",
+    "Combine: {list(jobs.combine)}",
   ]
+
+  for at, targets in jobs.copies {
+    if not targets.is_empty() { lines.push("Copy frame {at + 1} to {targets.describe()}") }
+  }
+
+  lines
 }
 
 pub fn receipt(taken: Receipt, began: Int) -> List<Text> {

@@ -1,3 +1,5 @@
+import ./samples { plan_of }
+
 test "every gap is listed once, with all of its frames" {
   timing = "frames 7\nlayer A\nrepeat 2 times\n1 for 1\n2 for 1\n3 for 1\nend\nblank for 1"
   drawings: Map<Delivery, Text> =
@@ -8,4 +10,29 @@ test "every gap is listed once, with all of its frames" {
     "layer A, frames 3, 6: drawing 3 isn't approved",
     "layer A, frame 7: blank.png is missing or empty",
   ]
+}
+
+// The jobs that `todo --copy` prints, when the frames that have an x in `combined` are right.
+fn jobs_for(plan: Plan, combined: Str) -> Text {
+  build = progress.next_build(Built { last: none }, plan)
+  reported = progress.record(build, 1, combined.bytes.map(sign => sign == 'x')).build
+  outstanding(reported, true)[1..].join("; ")
+}
+
+fn copying(layers: Str, combined: Str) -> Text { jobs_for(plan_of(layers), combined) }
+
+test copying {
+  "A 1 1 1", "..."          => "Combine: frame 1; Copy frame 1 to frames 2-3"
+  "A 1 1 1", "xxx"          => "Combine: nothing"
+  "A 1 1 1 1", ".x.x"       => "Combine: nothing; Copy frame 2 to frames 1, 3"
+  "A 1 2 2 1", "...x"       => "Combine: frame 2; Copy frame 2 to frame 3; Copy frame 4 to frame 1"
+  "A . 1 .", "..."          => "Combine: frames 1-2; Copy frame 1 to frame 3"
+  "A 1 1 1; B 1 2 .", "..." => "Combine: frames 1-3"
+  "A 1 .; B . 1", ".."      => "Combine: frames 1-2"
+}
+
+test "drawings are alike by their contents, and no drawing is like a blank" {
+  expect jobs_for(plan_of("A 1 2", "fix A 2", "1"), "..")
+    == "Combine: frame 1; Copy frame 1 to frame 2"
+  expect jobs_for(plan_of("A . 2", "fix A 2", "clear"), "..") == "Combine: frames 1-2"
 }
