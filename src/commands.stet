@@ -123,8 +123,19 @@ pub fn done(path: Path, build_word: Str, frame_words: [Text]) {
   last = current_build(folder)
   began = arguments.build_number(build_word, last.number)
   receipt = progress.record(last, began, arguments.frames(frame_words, last.plan.frames))
-  frames.rewrite_record(folder, receipt.build)
-  output.print(report.receipt(receipt, began))
+
+  // If a build was cut short, a power cut could still undo it and take the report along. Someone's
+  // file among its leftovers is for the next build to point out.
+  frames.tidy(folder) catch frames.Strangers(_) {}
+
+  // A failure records nothing, even if it comes after the new record is in place.
+  {
+    frames.rewrite_record(folder, receipt.build)
+    output.print(report.receipt(receipt, began))
+  } catch error {
+    frames.rewrite_record(folder, last)
+    fail error
+  }
 }
 
 // Returns the last build, if `plan` would call it up to date. The caller has to hold the shot's

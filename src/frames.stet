@@ -316,7 +316,7 @@ spec fn is_link_for(track: Track, at: Int, format: Name, link: Str, target: Str)
 }
 
 // Replaces the record of the build that's in place, whole or not at all. The caller has to hold the
-// shot's lock.
+// shot's lock, and to have called `tidy`.
 pub fn rewrite_record(shot: io.Folder, build: Build) {
   // A save that's cut short leaves a file behind, which would be a stranger in the frames folder.
   draft = "{staging_folder}/{record_file}"

@@ -1078,6 +1078,117 @@ test "reports outlast a retake that's withdrawn, and holds can be copied" with s
   })
 }
 
+// Makes build 2 of a shot of three frames. Only frame 2 has changed, and frames 1 and 2 are right.
+fn with_reports(scene: fn()) {
+  with_shot(() => {
+    can_swap = each(true, false)
+    main_host().edit_disk(disk => disk.supports_swaps = can_swap)
+    write_file("cut/approved.txt", "first A 1..2")
+    write_file("cut/sheet.txt", "frames 3\nlayer A\n1 for 3")
+    expect run_command("build cut").exit_code == 0
+    write_file("cut/sheet.txt", "frames 3\nlayer A\n1 for 1\n2 for 1\n1 for 1")
+    expect run_command("build cut").exit_code == 0
+    expect run_command("done cut 2 1-2").exit_code == 0
+    scene()
+  })
+}
+
+test "whatever fails, a report is recorded whole or not at all" with scenarios {
+  with_reports(() => {
+    check_all_or_nothing(each("done cut 2 3", "done cut 1 2-3"), reads: ["todo cut", "plan cut"])
+  })
+}
+
+test "whatever fails, a build loses no report" with scenarios {
+  with_reports(() => {
+    approve_retake()
+    _ = simulate(() => run_command("build cut"))
+    write_file("cut/approved.txt", first_approvals)
+    expect run_command("build cut").exit_code == 0
+    expect still_to_do() == "Combine: frame 3"
+  })
+}
+
+test "whatever stops a report, the next build clears up after it" with scenarios {
+  with_reports(() => {
+    _ = simulate(() => run_command("done cut 2 3"))
+    expect run_command("build cut") == printed(["Up to date."])
+    expect names_in_shot() == "approved.txt batches blank.png frames sheet.txt"
+  })
+}
+
+test "whichever call to the disk fails, done records and prints only if it succeeds"
+    with scenarios {
+  with_reports(() => {
+    last_call = 150
+    call = each(0..=last_call)
+    main_host().edit_disk(disk => disk.failing_calls = [call])
+    result = run_command("done cut 2 3")
+    main_host().edit_disk(disk => {
+      if call == last_call { expect not disk.failing_calls.is_empty() }  // So none was left out.
+      disk.failing_calls = []
+    })
+
+    if result.exit_code == 0 {
+      expect (result.stdout, still_to_do()) == ("Recorded: frame 3\n", "Combine: nothing")
+    } else {
+      expect (result.exit_code, result.stdout, still_to_do()) == (2, "", "Combine: frame 3")
+    }
+  })
+}
+
+test "a report whose reader has gone records nothing" with scenarios {
+  with_reports(() => {
+    command = start_command("done cut 2 3")
+    command.close_output()
+    expect command.wait_for_exit(1m) == 141 and command.stderr() == ""
+    expect still_to_do() == "Combine: frame 3"
+  })
+}
+
+test "a report on a build that was cut short survives a power cut" with scenarios {
+  with_reports(() => {
+    approve_retake()
+    _ = simulate(() => run_command("build cut"))
+    if run_command("done cut 3 all").exit_code == 0 {
+      scenarios.power_loss()
+      expect still_to_do() == "Combine: nothing"
+    }
+  })
+}
+
+test "records that a crash left aside don't come back after a report" with scenarios {
+  with_reports(() => {
+    record = read_file("cut/frames/.build.json") else panic("it was just built")
+    write_file("cut/.frames.old/.build.json", record)
+    expect run_command("done cut 1 all").exit_code == 0
+    remove_from_shot("frames")
+    expect run_command("build cut").stdout.ends_with("Made build 1.\n")
+  })
+}
+
+test "someone's file in the staging folder is kept, and doesn't stop a report" with scenarios {
+  with_reports(() => {
+    path = "cut/.frames.new/{each("A/0002.png", ".dropped")}"
+    write_file(path, "painted")
+    expect run_command("done cut 2 3") == printed(["Recorded: frame 3"])
+    expect still_to_do() == "Combine: nothing" and read_file(path) == "painted"
+  })
+}
+
+test "two reports at once both count" with scenarios {
+  with_reports(() => check_concurrent("done cut 2 3", "done cut 1 2", reads: ["todo cut"]))
+}
+
+test "todo and done wait for a build, and a build for them" with scenarios {
+  with_reports(() => {
+    approve_retake()
+    other = each("todo cut", "done cut 2 3")
+    (first, second) = each(("build cut", other), (other, "build cut"))
+    check_concurrent(first, second, reads: ["todo cut"])
+  })
+}
+
 // A model of a studio, written from the spec. It has two layers, whose drawings are 1 and 2, and 0
 // stands for a blank.
 type Index = Int where 0 <= it <= 1
