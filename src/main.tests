@@ -1300,24 +1300,33 @@ fn links_on_disk() -> List<(Text, List<u8>)> {
 // Reads the numbers in a line such as "Combine: frames 1, 3-4".
 fn frames_listed(output: Str) -> List<Int> {
   line = output.lines().first_where(line => line.starts_with("Combine: frame")) else return []
-  line.replace(",", "").words().list()[2..].flat_map(word => {
+  numbers_in(line.replace(",", "").words().list()[2..])
+}
+
+fn numbers_in(words: [Str]) -> List<Int> {
+  words.flat_map(word => {
     ends = word.split('-').map(end => end.to_int() else panic("not a frame"))
     List.filled_by(ends[ends.size - 1] - ends[0] + 1, step => ends[0] + step)
   })
 }
 
+fn stocked_studio() -> Studio {
+  var studio = Studio {}
+  for layer in 0..2 {
+    for drawing in 1..=2 {
+      studio.apply(:deliver(:first, layer, drawing, :red))
+      studio.apply(:deliver(:fix, layer, drawing, :blue))
+      studio.apply(:approve(:first, layer, drawing))
+    }
+  }
+
+  studio
+}
+
 test "a build after each event agrees with a model that combines every frame" (events: Events)
     with scenarios {
   with_shot(() => {
-    var studio = Studio {}, film = List<Text>()
-    for layer in 0..2 {
-      for drawing in 1..=2 {
-        studio.apply(:deliver(:first, layer, drawing, :red))
-        studio.apply(:deliver(:fix, layer, drawing, :blue))
-        studio.apply(:approve(:first, layer, drawing))
-      }
-    }
-
+    var studio = stocked_studio(), film = List<Text>()
     for event in [Event.restack] + events {
       studio.apply(event)
       (links_before, files_before) = (links_on_disk(), files_in_shot())
@@ -1335,5 +1344,188 @@ test "a build after each event agrees with a model that combines every frame" (e
         expect links_on_disk() == links_before
       }
     }
+  })
+}
+
+// A model of the compositor's desk, written from the ticket. It remembers every build in full, and
+// has the combined pictures, which the program never sees.
+data Version { pictures: List<Text>, listed: List<Int> }
+type Job = combine(Int) | duplicate(Int, Int)
+
+data Desk {
+  builds: List<Version> = [],
+  records: Map<Int, Int> = Map(),  // the build that each frame matches
+  film: Map<Int, Text> = Map(),
+  began: Int = 1,
+  jobs: List<Job> = [],
+  unreported: List<Int> = [],
+}
+
+fn Desk.picture(self, build: Int, frame: Int) -> Text? {
+  @builds[build - 1].pictures.get(frame - 1)
+}
+
+fn Desk.wanted(self, frame: Int) -> Text? { @picture(@builds.size, frame) }
+
+fn Desk.frames(self) -> List<Int> {
+  List.filled_by(@builds[@builds.size - 1].pictures.size, at => at + 1)
+}
+
+fn Desk.is_right(self, frame: Int) -> Bool {
+  @records.get(frame) is some(build) and @picture(build, frame) == @wanted(frame)
+}
+
+fn Desk.build(edit self, studio: Studio, mended: Int? = none) {
+  result = run_command("build cut")
+  expect result.exit_code == 0
+  if result.stdout.ends_with("Up to date.\n") { return }
+
+  layers = studio.wanted() else panic("no drawing is ever lost")
+  now = List.filled_by(studio.frames.size, at => combine(layers, at))
+  was = @builds.last()?.pictures else []
+  numbers = List.filled_by(max(was.size, now.size), at => at + 1)
+  listed = numbers.filter(frame => frame == mended or was.get(frame - 1) != now.get(frame - 1))
+  @records.retain((frame, _) => frame != mended and frame <= now.size)
+  @builds.push(Version { pictures: now, listed })
+}
+
+fn Desk.has_changed_since(self, began: Int, frame: Int) -> Bool {
+  for build in began + 1..=@builds.size {
+    for other in @builds[build - 1].listed {
+      before = @picture(build - 1, frame)
+      if other == frame or (before is not none and before == @picture(build - 1, other)) {
+        return true
+      }
+    }
+  }
+
+  false
+}
+
+// The frames on the line that starts like this, which has the form "LEAD frames 1, 3-4".
+fn frames_after(lead: Str, output: Str) -> List<Int> {
+  line = output.lines().first_where(line => line.starts_with(lead)) else return []
+  numbers_in(line.trim_prefix(lead).replace(",", "").words().list()[1..])
+}
+
+// Reports the work so far, apart from frames that the shot no longer has.
+fn Desk.report(edit self) {
+  reported = @frames().filter(frame => @unreported.has(frame))
+  @unreported.clear()
+  if reported.is_empty() { return }
+
+  result = run_command("done cut {@began} {reported.map(frame => "{frame}").join(",")}")
+  changed = reported.filter(frame => @has_changed_since(@began, frame))
+  expect result.exit_code == 0
+  expect frames_after("Recorded: ", result.stdout) == reported.filter(n => not changed.has(n))
+  expect frames_after("Changed since build {@began}: ", result.stdout) == changed
+  for frame in reported {
+    if changed.has(frame) {
+      _ = @records.swap_remove(frame)
+    } else {
+      @records[frame] = @builds.size
+    }
+  }
+}
+
+fn Desk.source(self, frame: Int) -> Int {
+  alike = @frames().filter(other => @wanted(other) == @wanted(frame))
+  alike.first_where(other => @is_right(other)) else alike[0]
+}
+
+// Reports the work so far, and begins on what `todo` then says, with the copies in reverse.
+fn Desk.begin(edit self, may_copy: Bool) {
+  @report()
+  shown = run_command("todo cut{if may_copy { " --copy" } else { "" }}").stdout
+  expect shown.starts_with("Build {@builds.size} ends at frame {@frames().size}.\n")
+
+  wrong = @frames().filter(frame => not @is_right(frame))
+  to_combine = frames_after("Combine: ", shown)
+  expect to_combine == wrong.filter(frame => not may_copy or @source(frame) == frame)
+
+  var copies = List<Job>()
+  for source in @frames() {
+    targets = frames_after("Copy frame {source} to ", shown)
+    expect targets == wrong.filter(n => may_copy and n != source and @source(n) == source)
+    for target in targets { copies.push(:duplicate(source, target)) }
+  }
+
+  @began = @builds.size
+  @jobs = to_combine.map(frame => Job.combine(frame)) + copies.reversed()
+}
+
+// Does the next job, with whatever the links lead to by now.
+fn Desk.work(edit self) {
+  if @jobs.is_empty() { return }
+
+  (frame, picture) = match @jobs.remove(0) {
+    :combine(frame) => (frame, @wanted(frame))
+    :duplicate(source, target) => (target, @film.get(source))
+  }
+
+  @film[frame] = picture else "nothing"
+  @unreported.push(frame)
+}
+
+type Place = Int where 1 <= it <= 4
+
+type Move =
+  | approve(Batch, Index, Drawing)
+  | retime(Frames)
+  | restack
+  | edit_blank
+  | break_link(Place)
+  | begin(Bool)
+  | work(Place)         // this many jobs
+  | late(Place, Place)  // a frame comes in that was combined this many builds ago
+
+type Moves = List<Move> where it.size <= 16
+
+fn Desk.change(edit self, edit studio: Studio, event: Event) {
+  studio.apply(event)
+  @build(studio)
+}
+
+test "done and todo agree with a model, and doing what todo says makes the film right" (
+  may_copy: Bool,
+  moves: Moves,
+) with scenarios {
+  with_shot(() => {
+    var studio = stocked_studio(), desk = Desk {}
+    desk.change(edit studio, :retime([(1, 0), (2, 1), (1, 0), (1, 2)]))
+    desk.begin(may_copy)
+    for move in moves {
+      match move {
+        :approve(batch, layer, drawing) => desk.change(edit studio, :approve(batch, layer, drawing))
+        :retime(frames) => desk.change(edit studio, :retime(frames))
+        :restack => desk.change(edit studio, :restack)
+        :edit_blank => desk.change(edit studio, :edit_blank)
+        :break_link(frame) => if desk.frames().has(frame) {
+          remove_from_shot("frames/L0/000{frame}.png")
+          if desk.jobs.first() == :combine(frame) {
+            desk.work()
+            desk.film[frame] = "a layer is missing"
+          }
+
+          desk.build(studio, mended: frame)
+        }
+        :begin(copies) => desk.begin(copies)
+        :work(count) => for _ in 0..count { desk.work() }
+        :late(frame, age) => if age < desk.builds.size {
+          desk.report()
+          desk.began = desk.builds.size - age
+          desk.film[frame] = desk.picture(desk.began, frame) else "nothing"
+          desk.unreported.push(frame)
+          desk.begin(may_copy)
+        }
+      }
+    }
+
+    desk.begin(may_copy)
+    while not desk.jobs.is_empty() { desk.work() }
+    for frame in desk.frames() { expect desk.film.get(frame) == desk.wanted(frame) }
+
+    desk.begin(may_copy)
+    expect desk.jobs.is_empty()
   })
 }
