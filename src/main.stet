@@ -45,7 +45,10 @@ claim never uses files except [
   io.Folder.remove_folder_if_empty,
 ]
 
-claim before io.Folder.make_folders(top, path) { is_staged(top, path) }
+claim before io.Folder.make_folders(top, path) {
+  is_staged(top, path) or (is_shot(top) and path == ".frames.new")
+}
+
 claim before io.Folder.save(top, path) { is_staged(top, path) }
 claim before file_details.make_symlink_below(top, link, _) { is_staged(top, link) }
 claim before io.Folder.swap(top, from, to) { is_built(top, from) and is_built(top, to) }

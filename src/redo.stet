@@ -46,6 +46,8 @@ pub fn must_redo(last: read Plan?, next: Plan, broken: Set<Int>, at: Size) -> Bo
 pub fn look(plan: Plan, at: Size) -> Look {
   require at < plan.frames
 
+  claim is_look_of(result, plan, at)
+
   Look { drawings: stack(plan, at), has_blank: has_blank(plan, at), blank: plan.blank }
 }
 
@@ -55,10 +57,32 @@ pub fn Look.will_do_for(self, next: Look) -> Bool {
   @drawings == next.drawings and not (blank_was_edited and (@has_blank or next.has_blank))
 }
 
-// The drawings in a frame, from the bottom up. A blank adds nothing. No two layers share a name, so
-// two frames of a plan are alike exactly when their stacks are equal.
-pub fn stack(plan: Plan, at: Size) -> List<Ink> {
+// A key for each frame, which is the same for two frames exactly if they're alike.
+pub fn stacks(plan: Plan) -> List<List<Ink>> {
+  claim result.size == plan.frames
+  claim every at in 0..plan.frames {
+    every other in 0..plan.frames {
+      (result[at] == result[other]) == are_alike(plan.tracks, at, other)
+    }
+  }
+
+  prove every at in 0..plan.frames {
+    every other in 0..plan.frames {
+      are_alike(plan.tracks, at, other)
+        == (drawings_in(plan.tracks, at) == drawings_in(plan.tracks, other))
+    }
+  } by {
+    alike_frames_have_equal_stacks(plan.tracks, at, other)
+  }
+
+  List.filled_by(plan.frames, at => stack(plan, at))
+}
+
+// The drawings in a frame, from the bottom up. A blank adds nothing.
+fn stack(plan: Plan, at: Size) -> List<Ink> {
   require at < plan.frames
+
+  claim result == drawings_in(plan.tracks, at)
 
   plan.tracks.filter_map(track => ink(track, at))
 }
@@ -90,6 +114,13 @@ spec fn looks_the_same(last: Plan, next: Plan, at: Size) -> Bool {
       or next.blank is none
       or last.blank == next.blank
       or not (shows_a_blank(last, at) or shows_a_blank(next, at)))
+}
+
+pub spec fn is_look_of(look: Look, plan: Plan, at: Size) -> Bool {
+  at < plan.frames
+    and look.drawings == drawings_in(plan.tracks, at)
+    and look.has_blank == shows_a_blank(plan, at)
+    and look.blank == plan.blank
 }
 
 spec fn drawings_in(tracks: [Track], at: Size) -> [Ink] {
@@ -196,4 +227,24 @@ pub proof fn the_same_plan_needs_nothing(last: Plan, next: Plan, frame: Int) {
   require last == next
 
   claim not is_stale(last, next, frame, false)
+}
+
+// Each layer has a blank in both frames, or drawings with the same contents.
+pub spec fn are_alike(tracks: [Track], at: Size, other: Size) -> Bool {
+  every track in tracks { drawing_in(track, at) == drawing_in(track, other) }
+}
+
+proof fn alike_frames_have_equal_stacks(tracks: [Track], at: Size, other: Size) {
+  require every index, track in tracks {
+    every lower in 0..index { tracks[lower].name != track.name }
+  }
+
+  claim are_alike(tracks, at, other) == (drawings_in(tracks, at) == drawings_in(tracks, other))
+
+  if tracks.last() is some(top) {
+    rest = tracks[..tracks.size - 1]
+    alike_frames_have_equal_stacks(rest, at, other)
+    prove every ink in drawings_in(rest, at) { ink.layer != top.name }
+    prove every ink in drawings_in(rest, other) { ink.layer != top.name }
+  }
 }
