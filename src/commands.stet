@@ -53,6 +53,14 @@ pub fn build(path: Path) {
     last shot.read returned read_shot and read_shot.plan == made.plan
   }
 
+  // Its marks are carried over from the build that was found.
+  claim before frames.install(_, made, _) {
+    last frames.inspect returned found
+      and last progress.next_build(from, _) returned next
+      and from == found
+      and next == made
+  }
+
   // The list loses nothing, and this build's entry starts a line of its own.
   claim before frames.install(_, made, saved) {
     last frames.inspect returned found
@@ -111,6 +119,9 @@ pub fn links(path: Path) -> List<Text> {
 
 pub fn outstanding(path: Path, may_copy: Bool) -> List<Text> {
   claim never uses files except [files.read, io.Folder.lock]
+  claim if succeeds {
+    last current_build returned found and report.says_what_is_left(result, found, may_copy)
+  }
 
   folder = io.Folder.open_to_read(path)
   _lock = folder.lock(shared: true)
@@ -118,6 +129,41 @@ pub fn outstanding(path: Path, may_copy: Bool) -> List<Text> {
 }
 
 pub fn done(path: Path, build_word: Str, frame_words: [Text]) {
+  // It saves the build that it found, with this report's records or with those that it had.
+  claim before frames.rewrite_record(_, saved) {
+    last current_build returned found
+      and saved.number == found.number
+      and saved.plan == found.plan
+      and (saved == found or (last progress.record returned taken and saved == taken.build))
+  }
+
+  claim before progress.record(from, began, named) {
+    last current_build returned found
+      and from == found
+      and last arguments.build_number returned number
+      and began == number
+      and last arguments.frames returned is_named
+      and named == is_named
+  }
+
+  // It only says what it has saved, and doesn't succeed without saying it.
+  claim before output.print(lines) {
+    last progress.record returned taken
+      and last frames.rewrite_record(_, saved) returned _
+      and saved == taken.build
+      and report.says_what_was_recorded(lines, taken)
+  }
+
+  claim if succeeds {
+    output.print returned _ and frames.rewrite_record.calls.size == 1
+  }
+
+  // The record is the only thing in the frames folder that it touches.
+  claim never uses frames.install
+  claim before io.Folder.rename(_, from, to) {
+    from != "frames" and to is ".frames.new" | ".frames.new/.dropped" | "frames/.build.json"
+  }
+
   folder = io.Folder.open_to_edit(path)
   _lock = folder.lock()
   last = current_build(folder)
@@ -141,6 +187,7 @@ pub fn done(path: Path, build_word: Str, frame_words: [Text]) {
 // Returns the last build, if `plan` would call it up to date. The caller has to hold the shot's
 // lock.
 fn current_build(folder: io.Folder) -> Build {
+  claim never uses files except [files.read]
   claim if succeeds {
     last shot.read returned current
       and last frames.inspect returned found

@@ -318,6 +318,14 @@ spec fn is_link_for(track: Track, at: Int, format: Name, link: Str, target: Str)
 // Replaces the record of the build that's in place, whole or not at all. The caller has to hold the
 // shot's lock, and to have called `tidy`.
 pub fn rewrite_record(shot: io.Folder, build: Build) {
+  claim before io.Folder.rename(_, from, _) {
+    last io.Folder.save(_, path, saved) returned _ and path == from and json.spells(saved, build)
+  }
+
+  claim if succeeds {
+    any io.Folder.rename(_, _, to) returned _ { to == "frames/.build.json" }
+  }
+
   // A save that's cut short leaves a file behind, which would be a stranger in the frames folder.
   draft = "{staging_folder}/{record_file}"
   shot.make_folders(staging_folder, durable: false)

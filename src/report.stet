@@ -6,7 +6,7 @@ import ./layout
 import ./names { Name }
 import ./plans { Delivery, Inventory, Plan }
 import ./progress { Receipt }
-import ./ranges { Ranges }
+import ./ranges { Frame, Ranges }
 import ./redo
 import ./sheet { Sheet }
 import ./timeline { Cel }
@@ -102,21 +102,77 @@ fn work(built: Built, next: Plan) -> List<Text> {
   lines
 }
 
+// The line starts with `lead`, and then lists exactly these frames.
+spec fn says(line: [u8], lead: [u8], frames: Ranges) -> Bool {
+  line.strip_prefix(lead) is some(text)
+    and every frame: Int { ranges.lists(text, frame) == frames.has(frame) }
+}
+
+// The second line has the frames to combine, and the rest are the copies to make.
+pub spec fn says_what_is_left(lines: [Text], build: Build, may_copy: Bool) -> Bool {
+  last progress.jobs returned jobs
+    and progress.are_jobs_for(jobs, build, may_copy)
+    and lines.size >= 2
+    and says(lines[1], "Combine: ", jobs.combine)
+    and says_what_to_copy(lines[2..], jobs.copies)
+}
+
+spec fn says_what_to_copy(lines: [Text], copies: [Ranges]) -> Bool {
+  (every line in lines {
+    any at, targets in copies { is_copy_line(line, at + 1, targets) }
+  })
+    and every at, targets in copies {
+      targets.is_empty() or any line in lines { is_copy_line(line, at + 1, targets) }
+    }
+}
+
+spec fn is_copy_line(line: [u8], source: Frame, targets: Ranges) -> Bool {
+  opaque
+
+  says(line, "Copy frame " + decimal(source) + " to ", targets)
+}
+
 pub fn outstanding(build: Build, may_copy: Bool) -> List<Text> {
+  claim says_what_is_left(result, build, may_copy)
+  claim not result.has("Up to date.")
+
   jobs = progress.jobs(build, may_copy)
-  var lines: List<Text> = [
+  lines: List<Text> = [
     "Build {build.number} ends at frame {build.plan.frames}.",
     "Combine: {list(jobs.combine)}",
   ]
 
-  for at, targets in jobs.copies {
-    if not targets.is_empty() { lines.push("Copy frame {at + 1} to {targets.describe()}") }
+  lines + copy_lines(jobs.copies)
+}
+
+fn copy_lines(copies: [Ranges]) -> List<Text> {
+  claim says_what_to_copy(result, copies)
+  claim not result.has("Up to date.")
+
+  var lines = List<Text>()
+  for at, targets in copies {
+    invariant says_what_to_copy(lines, copies[..at])
+
+    if not targets.is_empty() { lines.push(copy_line(at + 1, targets)) }
   }
 
   lines
 }
 
+fn copy_line(source: Frame, targets: Ranges) -> Text {
+  claim is_copy_line(result, source, targets)
+
+  "Copy frame {source} to {targets.describe()}"
+}
+
+pub spec fn says_what_was_recorded(lines: [Text], taken: Receipt) -> Bool {
+  lines.first() is some(line) and says(line, "Recorded: ", taken.recorded)
+}
+
 pub fn receipt(taken: Receipt, began: Int) -> List<Text> {
+  claim says_what_was_recorded(result, taken)
+  claim not result.has("Up to date.")
+
   var lines: List<Text> = ["Recorded: {list(taken.recorded)}"]
   if not taken.turned_away.is_empty() {
     lines.push("Changed since build {began}: {taken.turned_away.describe()}")
