@@ -1,5 +1,5 @@
 #!/bin/sh
-# Builds a ten-minute shot of four layers, and then swaps in one retake.
+# Builds a ten-minute shot of four layers, and then swaps in one retake, with reports before and after.
 set -eu
 
 echo 'frames 14400' > sheet.txt
@@ -17,6 +17,12 @@ done
 "$PROGRAM" build . > out
 grep -qx 'Combine: frames 1-14400' out
 
+"$PROGRAM" todo . --copy > out
+grep -qx 'Copy frame 4799 to frames 4800, 9599-9600, 14399-14400' out
+[ "$(grep -c '^Copy' out)" -eq 2400 ]
+"$PROGRAM" done . 1 $(seq 14400 -1 1) > out
+grep -qx 'Recorded: frames 1-14400' out
+
 mkdir -p batches/fix/C
 echo fixed > batches/fix/C/2400.png
 echo 'fix C 2400' >> approved.txt
@@ -26,3 +32,12 @@ grep -qx 'Combine: frames 4799-4800, 9599-9600, 14399-14400' out
 for layer in A B C D; do [ "$(ls "frames/$layer" | wc -l)" -eq 14400 ]; done
 [ "$(cat frames/C/14400.png)" = fixed ]
 [ "$(cat frames/C/0001.png)" = 'C 1' ]
+
+"$PROGRAM" todo . --copy > out
+cmp - out <<END
+Build 2 ends at frame 14400.
+Combine: frame 4799
+Copy frame 4799 to frames 4800, 9599-9600, 14399-14400
+END
+"$PROGRAM" done . 1 all > out
+grep -qx 'Changed since build 1: frames 4799-4800, 9599-9600, 14399-14400' out

@@ -65,6 +65,15 @@ wait
 [ "$(cat build? | grep -c 'Made build 2')" = 1 ]
 [ "$(cat build? | grep -c 'Up to date')" = 3 ]
 
+# A report that can't be printed isn't recorded, and several at once all count.
+expect_exit 2 sh -c '"$PROGRAM" done cut 2 all > /dev/full'
+expect_exit 0 "$PROGRAM" todo cut
+expect_text out 'Combine: frames 1-3'
+for frame in 1 2 3; do "$PROGRAM" done cut 2 "$frame" > "done$frame" & done
+wait
+expect_exit 0 "$PROGRAM" todo cut
+expect_text out 'Combine: nothing'
+
 # A link or a pipe in a batch isn't read as a drawing.
 rm cut/batches/first/A/1.png
 ln -s ../../../../stamp cut/batches/first/A/1.png
