@@ -143,7 +143,6 @@ pub data Jobs { combine: Ranges, copies: List<Ranges> }
 
 pub fn jobs(build: Build, may_copy: Bool) -> Jobs {
   claim are_jobs_for(result, build, may_copy)
-
   claim spares_right_frames(result, build)
   claim leaves_no_frame_wrong(result, build)
 
@@ -158,16 +157,12 @@ pub fn jobs(build: Build, may_copy: Bool) -> Jobs {
     if may_copy { is_source(build, source, at) } else { source == at }
   }
 
-  prove every at, source in sources {
-    every other in 0..sources.size {
-      if may_copy and is_source(build, other, at) { other == source }
-    }
-  }
-
+  // A source is its own source, so nothing is copied over it.
   prove every source in sources { sources[source] == source }
   assign(sources, right)
 }
 
+// Each frame that isn't right goes under `combine`, or among the copies of its source.
 fn assign(sources: [Size], right: [Bool]) -> Jobs {
   require right.size == sources.size, every source in sources { source < sources.size }
 

@@ -244,7 +244,8 @@ proof fn alike_frames_have_equal_stacks(tracks: [Track], at: Size, other: Size) 
   if tracks.last() is some(top) {
     rest = tracks[..tracks.size - 1]
     alike_frames_have_equal_stacks(rest, at, other)
-    prove every ink in drawings_in(rest, at) { ink.layer != top.name }
-    prove every ink in drawings_in(rest, other) { ink.layer != top.name }
+
+    // So a drawing in the top layer of one frame can't line up with a lower one in the other.
+    prove every ink in drawings_in(rest, at) + drawings_in(rest, other) { ink.layer != top.name }
   }
 }

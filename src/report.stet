@@ -151,8 +151,6 @@ fn copy_lines(copies: [Ranges]) -> List<Text> {
 
   var lines = List<Text>()
   for at, targets in copies {
-    invariant says_what_to_copy(lines, copies[..at])
-
     if not targets.is_empty() { lines.push(copy_line(at + 1, targets)) }
   }
 
