@@ -1,10 +1,10 @@
 # Notes
 
 ## Open questions about the spec
-- **Should a report be turned away if the blank picture was edited while a frame had no blank?** If a
-  frame loses its blank layer, the picture is edited, and the layer comes back, no build lists that
-  frame. So work from before all three is recorded, as the ticket words it, and rule 10 then relies
-  on a blank being clear.
+- **Should a report be turned away if the blank picture was edited while a frame had no blank?** If
+  a frame loses its blank layer, the picture is edited, and the layer comes back, no build lists
+  that frame. So work from before all three is recorded, as the ticket words it, and rule 10 then
+  relies on a blank being clear.
 - **Should a late report cast doubt on newer copies?** Work from an old build may overwrite a source
   just before someone copies it for the last build. The source loses its record when that work is
   reported, but the copy keeps its own. So rule 10 takes it that nobody overwrites a source while
@@ -25,7 +25,8 @@
 10. Once all work so far has been reported, doing what `todo` says leaves every frame looking as the
     last build has it, with the copies made in any order after the combining.
 11. `todo` never asks for a frame that's right to be combined or overwritten.
-12. A report is recorded whole or not at all, and no crash in `done` or `build` loses an earlier one.
+12. A report is recorded whole or not at all, and no crash in `done` or `build` loses an earlier
+    one.
 
 ## Other rules
 The owner has settled these:
@@ -42,7 +43,8 @@ The owner has settled these:
 - A reported frame is turned away, and loses its record, if a build after BUILD listed it under
   `Combine` or `Discard`, or listed a frame that was alike to it just before that build.
 - A frame is right if it has a record, and the rules of the `Combine` line wouldn't list it between
-  the build that it matches and the last build. Discarding it or mending its link removes the record.
+  the build that it matches and the last build. Discarding it or mending its link removes the
+  record.
 - `done` and `todo` fail wherever `plan` would, with its exit code, and say `build first` wherever
   else it wouldn't print `Up to date.` A failure prints nothing on standard output, and records
   nothing.
@@ -81,9 +83,10 @@ These are the program's own choices:
   memory, and running out ends the program with exit code 102.
 - Commands on the same shot wait for a build that's under way, except for `links`. That includes a
   build whose output is waiting for its reader.
-- `done` looks at the shot before BUILD and FRAMES, so a blocked shot exits with 1 whatever they say.
-- FRAMES may be several arguments. Spare commas and leading zeros are ignored, and `all` has to stand
-  alone.
+- `done` looks at the shot before BUILD and FRAMES, so a blocked shot exits with 1 whatever they
+  say.
+- FRAMES may be several arguments. Spare commas and leading zeros are ignored, and `all` has to
+  stand alone.
 - If `done` can't finish saving a report, or can't print its answer, it puts the earlier records
   back. If the disk fails for that too, the whole report may stay.
 - The records are in frames/.build.json. `done` writes the new one in .frames.new, and first clears

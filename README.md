@@ -6,6 +6,8 @@ and its approved drawings. When a retake comes in, it says which frames have to 
     retake plan SHOT     # preview the changes from the last build, and the frames to combine
     retake build SHOT    # make those changes in SHOT/frames
     retake links SHOT    # list every link that a build would make
+    retake todo SHOT     # list the frames that are still to be combined; --copy copies holds
+    retake done SHOT BUILD FRAMES    # report frames that were combined or copied
 
 It exits with 0 if all is well, 1 if a missing drawing blocks the shot, and 2 for a mistake in a
 file or the command line, or trouble with the disk. To build it, run `stet release -o out/retake`.
@@ -44,6 +46,38 @@ The last command prints:
     layer A, frames 7-9, 12-14, 17-19: batches/fix1/A/2.png replaces batches/first/A/2.png
     Combine: frames 7-9, 12-14, 17-19
 
+## Keeping track of what has been combined
+**The program never sees the combined pictures, and trusts `done`.** If a report is wrong, or a
+picture is changed or lost without one, `todo` can't tell.
+
+`todo` prints the last build's number, and every frame that isn't right. Note that number, do the
+work, and give it to `done` with the frames: `all`, or numbers and ranges separated by commas or
+spaces. To go on with the shot above:
+
+    $ retake build . > /dev/null
+    $ retake done . 1 all
+    Recorded: frames 1-6, 10-11, 15-16, 20-24
+    Changed since build 1: frames 7-9, 12-14, 17-19
+    $ retake todo . --copy
+    Build 2 ends at frame 24.
+    Combine: frame 7
+    Copy frame 7 to frames 8-9, 12-14, 17-19
+
+- A reported frame is turned away, and loses its record, if a build after BUILD listed it under
+  `Combine` or `Discard`, or listed a frame that was alike to it just before. `done` still exits
+  with 0.
+- A frame is right if it has a record, and the `Combine` line wouldn't list it between the build
+  that it matches and the last one. So withdrawing a retake costs nothing where it was never
+  combined. A build that discards a frame, or mends one of its links, removes its record.
+- `--copy` is for shots with no camera move. Frames are alike if each layer has a blank in both, or
+  drawings with the same contents. They're copied from the lowest that's right, or else the lowest.
+  Combine first, and then make the copies in any order.
+- Both commands fail wherever `plan` would. If the shot isn't up to date, they exit with 2 and say
+  `build first`.
+- The records go if the frames folder is removed. A shot that was built before there were records
+  has none, and only takes reports from its last build on. Earlier releases can't open a shot once
+  this one has built it or taken a report.
+
 ## A shot's folder
 | Path | What it is |
 |-|-|
@@ -53,6 +87,7 @@ The last command prints:
 | `blank.png` | A clear picture of the shot's size, if any frame is blank |
 | `frames/LAYER/0001.png` | Built: a relative symbolic link for each frame |
 | `frames/redo.txt` | Built: the frames to combine after each build |
+| `frames/.build.json` | Built: the last build, and the records of what has been combined |
 
 Names are made of letters, digits, `_` and `-`, and may be in any script. Punctuation outside ASCII
 counts as part of a name, except for the wide `＃`. In both text files, the first `#` or `＃` on a
@@ -121,26 +156,50 @@ its drawings, if the other pictures are as they were.
 
 Only tested: that the record of the last build reads back as it was saved.
 
-**Whole or not at all (6).** Proved: `plan` and `links` write no files, and `build` swaps a folder
+**Whole or not at all (6).** Proved: `plan`, `links` and `todo` write no files, and `build` swaps a folder
 in only after making all of its links. That the frames folder is the old one or the new one after a
 kill, a power cut, a failing disk or another build is only tested, by simulating those. On a disk
 that can't swap folders, it can also be missing until the next `build`. Proved: if `plan` finds it
 missing and .frames.old there, and doesn't fail, it says so between the notes and the changes.
 
 **Nobody's drawing is changed or deleted (7).** Proved: the program writes and deletes only in
-.frames.new, and renames only frames, .frames.old, .frames.new and what's in that. It deletes a
-folder only if it's empty, and by name only .build.json, redo.txt, an unfinished save, .DS_Store or
-Thumbs.db. Anything else is first moved to .frames.new/.dropped, and deleted only if it isn't a file
-there. So those names aren't safe for a drawing.
+.frames.new, and renames only frames, .frames.old, .frames.new and what's in that. It may also
+rename a new .build.json over the one in frames/. It deletes a folder only if it's empty, and by
+name only .build.json, redo.txt, an unfinished save, .DS_Store or Thumbs.db. Anything else is first
+moved to .frames.new/.dropped, and deleted only if it isn't a file there. So those names aren't safe
+for a drawing.
 
 Only tested: that anything else in the frames folder stops a build before it starts, and that a file
 saved at any moment of a build is kept, whether in frames/ or in the old folder as it's cleared.
 
 **Comments (8).** That nothing in a comment is read is only tested, on generated lines.
 
+**What's left to do (10, 11).** Proved:
+- `todo` and `done` go on only if the last build is the shot's present plan, with every link right.
+- A build keeps each frame's record, unless it drops the frame or mends one of its links. It counts
+  as changing just the frames that it lists, and those that were alike to one of them.
+- A reported frame is turned away, and loses its record, exactly if the latest build to change it
+  came after BUILD. The rest are recorded as matching the last build, and the `Recorded` line reads
+  back as those. No other frame's record changes.
+- A frame is right exactly if it has a record, and the `Combine` line's rules wouldn't list it
+  between the build that it matches and the last.
+- The `Combine` and `Copy` lines of `todo` read back as exactly the frames that aren't right, each
+  with the source that's described above. So no frame that's right is combined or overwritten. Each
+  copy is from an alike frame that's right or combined, and that no copy overwrites.
+
+Only tested: reading BUILD and FRAMES, the `Changed since` line, the first line of `todo`, the order
+of its `Copy` lines, shots from before there were records, and that the records read back as they
+were saved. That the pictures end up right after a whole history of builds and reports is tested
+against a model of one compositor. The open questions in NOTES.md are two cases that it leaves out.
+
+**Reports (12).** Proved: `done` saves the same build number and plan that it found, and prints only
+after it has saved. That a report is whole or absent after a kill, a power cut or a failing disk,
+that earlier ones survive those in `done` and `build`, that a failure records nothing, and that two
+at once both count is only tested, by simulating those.
+
 **No crashes.** Proved: nothing in a shot's files can make the program's own code overflow a number
 or index out of range.
 
 **The rest** is only tested: the exit codes, the notes, the reasons for a block, the list of changes
 and what `links` prints. Whole builds are also compared with a plain model of a studio. The record
-of the last build, and the links themselves, are checked on every `plan` and `build`.
+of the last build, and the links themselves, are checked by every command but `links`.
