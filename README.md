@@ -156,11 +156,11 @@ its drawings, if the other pictures are as they were.
 
 Only tested: that the record of the last build reads back as it was saved.
 
-**Whole or not at all (6).** Proved: `plan`, `links` and `todo` write no files, and `build` swaps a folder
-in only after making all of its links. That the frames folder is the old one or the new one after a
-kill, a power cut, a failing disk or another build is only tested, by simulating those. On a disk
-that can't swap folders, it can also be missing until the next `build`. Proved: if `plan` finds it
-missing and .frames.old there, and doesn't fail, it says so between the notes and the changes.
+**Whole or not at all (6).** Proved: `plan`, `links` and `todo` write no files, and `build` swaps a
+folder in only after making all of its links. That the frames folder is the old one or the new one
+after a kill, a power cut, a failing disk or another build is only tested, by simulating those. On a
+disk that can't swap folders, it can also be missing until the next `build`. Proved: if `plan` finds
+it missing and .frames.old there, and doesn't fail, it says so between the notes and the changes.
 
 **Nobody's drawing is changed or deleted (7).** Proved: the program writes and deletes only in
 .frames.new, and renames only frames, .frames.old, .frames.new and what's in that. It may also
