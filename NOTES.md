@@ -1,14 +1,12 @@
 # Notes
 
 ## Open questions about the spec
-- **Should a report be turned away if the blank picture was edited while a frame had no blank?** If
-  a frame loses its blank layer, the picture is edited, and the layer comes back, no build lists
-  that frame. So work from before all three is recorded, as the ticket words it, and rule 10 then
-  relies on a blank being clear.
-- **Should a late report cast doubt on newer copies?** Work from an old build may overwrite a source
-  just before someone copies it for the last build. The source loses its record when that work is
-  reported, but the copy keeps its own. So rule 10 takes it that nobody overwrites a source while
-  it's being copied from.
+- **What should `todo FRAMES --copy` say if a source is outside FRAMES, and isn't right yet?** The
+  ticket keeps a copy wherever it's from. So on README.md's shot with nothing done, `15-16` would
+  give `Combine: nothing` and `Copy frame 5 to frames 15-16`. That copies a missing or stale
+  picture, which breaks rule 10, and rule 13 forbids combining frame 5. In just that case, the
+  lowest alike frame in FRAMES is combined and copied from: `Combine: frame 15` and
+  `Copy frame 15 to frame 16`. So two people who share a shot may each combine the same picture.
 
 ## Rules that must always hold
 1. Every layer has exactly the shot's frame count, including its blanks, and each frame shows what
@@ -23,10 +21,13 @@
 8. Nothing in a comment, of either width, changes any answer.
 9. `Up to date.` is printed only when every link is there, and right, in the frames folder itself.
 10. Once all work so far has been reported, doing what `todo` says leaves every frame looking as the
-    last build has it, with the copies made in any order after the combining.
+    last build has it, with the copies made in any order after the combining. With FRAMES, that
+    goes for every frame in them.
 11. `todo` never asks for a frame that's right to be combined or overwritten.
 12. A report is recorded whole or not at all, and no crash in `done` or `build` loses an earlier
     one.
+13. With FRAMES, `todo` never asks for a frame outside them to be combined or overwritten.
+14. `todo` prints the same whole report with `all` as with no FRAMES.
 
 ## Other rules
 The owner has settled these:
@@ -50,6 +51,13 @@ The owner has settled these:
   nothing.
 - A shot that was built before there were records has none, and its last build counts as having
   listed every frame.
+- Rule 10 takes a blank to be clear. If a frame loses its blank layer, the blank picture is edited
+  and the layer comes back, no build lists that frame, and work from before all three is recorded.
+- Rule 10 takes it that nobody overwrites a source while it's being copied from. If late work does,
+  the source loses its record once that's reported, but the copy keeps its own.
+- `todo` reads FRAMES as `done` does, and fails in the same way, with a fault in the shot first. It
+  keeps its first line, and cuts the `Combine` line and each copy's targets down to FRAMES. A `Copy`
+  line with no target left is dropped.
 
 These are the program's own choices:
 - An empty picture file counts as missing. A link, a pipe or a folder in a picture's place is an
