@@ -78,6 +78,14 @@ spaces. To go on with the shot above:
   has none, and only takes reports from its last build on. Earlier releases can't open a shot once
   this one has built it or taken a report.
 
+There are two ways in which a wrong picture can count as right:
+- **A blank is taken to be clear.** Say that a frame loses its blank layer, the blank picture is
+  edited, and the layer comes back. No build asks for that frame again, and work on it from before
+  the edit is accepted. If the blank picture shows anything, combine such frames again yourself.
+- **The program can't know of late work until it's reported.** Say that work from an old build
+  overwrites a frame just before someone copies it. That frame goes back on the list once the late
+  work is reported, but its copies don't. So have all work reported before anyone starts copying.
+
 ## A shot's folder
 | Path | What it is |
 |-|-|
@@ -190,7 +198,7 @@ saved at any moment of a build is kept, whether in frames/ or in the old folder 
 Only tested: reading BUILD and FRAMES, the `Changed since` line, the first line of `todo`, the order
 of its `Copy` lines, shots from before there were records, and that the records read back as they
 were saved. That the pictures end up right after a whole history of builds and reports is tested
-against a model of one compositor. The open questions in NOTES.md are two cases that it leaves out.
+against a model of one compositor. It leaves out the two limits above, on blanks and late work.
 
 **Reports (12).** Proved: `done` saves the same build number and plan that it found, and prints only
 after it has saved. That a report is whole or absent after a kill, a power cut or a failing disk,
