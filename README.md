@@ -7,6 +7,7 @@ and its approved drawings. When a retake comes in, it says which frames have to 
     retake build SHOT    # make those changes in SHOT/frames
     retake links SHOT    # list every link that a build would make
     retake todo SHOT     # list the frames that are still to be combined; --copy copies holds
+    retake todo SHOT FRAMES          # the same, for just those frames
     retake done SHOT BUILD FRAMES    # report frames that were combined or copied
 
 It exits with 0 if all is well, 1 if a missing drawing blocks the shot, and 2 for a mistake in a
@@ -77,6 +78,21 @@ spaces. To go on with the shot above:
 - The records go if the frames folder is removed. A shot that was built before there were records
   has none, and only takes reports from its last build on. Earlier releases can't open a shot once
   this one has built it or taken a report.
+
+To ask about one stretch of the shot, give `todo` FRAMES, written as for `done`, before or after any
+`--copy`. It then never asks for another frame to be combined or overwritten. Had only frames 1-9 of
+the first build been done:
+
+    $ retake todo . 13-21 --copy
+    Build 1 ends at frame 24.
+    Combine: frame 20
+    Copy frame 5 to frames 15-16
+    Copy frame 7 to frames 13-14, 17-19
+    Copy frame 20 to frame 21
+
+A copy may come from outside FRAMES, but only from a frame that's right. If no alike frame is right
+yet, the lowest one in FRAMES is combined and copied from. So with nothing done, `15-16 --copy` says
+to combine frame 15 and copy it to frame 16.
 
 There are two ways in which a wrong picture can count as right:
 - **A blank is taken to be clear.** Say that a frame loses its blank layer, the blank picture is

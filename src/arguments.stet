@@ -1,4 +1,4 @@
-// Reads the BUILD and FRAMES of `done`. What they may be depends on the last build.
+// Reads the BUILD and FRAMES of `done` and `todo`. What they may be depends on the last build.
 import ./timeline { Count }
 
 pub data BadArgument { message: Text }
@@ -32,6 +32,13 @@ pub fn frames(arguments: [Text], length: Count) -> List<Bool> {
   }
 
   named
+}
+
+// The same for `todo`, where no FRAMES at all means the whole shot.
+pub fn frames_or_all(arguments: [Text], length: Count) -> List<Bool> {
+  claim if succeeds { result.size == length }
+
+  if arguments.is_empty() { List.filled(length, true) } else { frames(arguments, length) }
 }
 
 // Reads a word such as "7" or "7-9".

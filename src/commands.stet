@@ -117,15 +117,19 @@ pub fn links(path: Path) -> List<Text> {
   report.links(shot.read(io.Folder.open_to_read(path)).plan)
 }
 
-pub fn outstanding(path: Path, may_copy: Bool) -> List<Text> {
+pub fn outstanding(path: Path, frame_words: [Text], may_copy: Bool) -> List<Text> {
   claim never uses files except [files.read, io.Folder.lock]
   claim if succeeds {
-    last current_build returned found and report.says_what_is_left(result, found, may_copy)
+    last current_build returned found
+      and last arguments.frames_or_all(words, _) returned is_asked
+      and words == frame_words
+      and report.says_what_is_left(result, found, is_asked, may_copy)
   }
 
   folder = io.Folder.open_to_read(path)
   _lock = folder.lock(shared: true)
-  report.outstanding(current_build(folder), may_copy)
+  last = current_build(folder)
+  report.outstanding(last, arguments.frames_or_all(frame_words, last.plan.frames), may_copy)
 }
 
 pub fn done(path: Path, build_word: Str, frame_words: [Text]) {

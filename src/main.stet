@@ -13,10 +13,11 @@ import ./shot
 // Builds a numbered link for every frame of every layer of a shot, from its timing sheet and its
 // approved drawings, and keeps track of the frames that have been combined.
 type Command =
-  | plan(shot: cli.File)               // preview the changes, and the frames to combine again
-  | build(shot: cli.File)              // make or update the frames folder
-  | links(shot: cli.File)              // list every link that a build would make
-  | todo(shot: cli.File, TodoOptions)  // list the frames that are still to be combined
+  | plan(shot: cli.File)   // preview the changes, and the frames to combine again
+  | build(shot: cli.File)  // make or update the frames folder
+  | links(shot: cli.File)  // list every link that a build would make
+  // list the frames that are still to be combined, or just those in FRAMES
+  | todo(shot: cli.File, frames: List<Text>, TodoOptions)
   // record frames as combined, such as 7-9, 12 or all
   | done(shot: cli.File, build: Text, frames: List<Text>)
 
@@ -137,8 +138,11 @@ fn run(command: Command) {
   claim before commands.preview(path) { command is :plan(shot) and path == shot.path() }
   claim before commands.build(path) { command is :build(shot) and path == shot.path() }
   claim before commands.links(path) { command is :links(shot) and path == shot.path() }
-  claim before commands.outstanding(path, may_copy) {
-    command is :todo(shot, options) and path == shot.path() and may_copy == options.may_copy
+  claim before commands.outstanding(path, named, may_copy) {
+    command is :todo(shot, frames, options)
+      and path == shot.path()
+      and named == frames
+      and may_copy == options.may_copy
   }
 
   claim before commands.done(path, began, named) {
@@ -155,7 +159,7 @@ fn run(command: Command) {
       :build(_) => commands.build returned _
       :done(_, _, _) => commands.done returned _
       :links(_) => last commands.links returned lines and io.printed() == output.page_of(lines)
-      :todo(_, _) =>
+      :todo(_, _, _) =>
         last commands.outstanding returned lines and io.printed() == output.page_of(lines)
     }
   }
@@ -164,7 +168,8 @@ fn run(command: Command) {
     :plan(shot) => output.print(commands.preview(shot.path()))
     :build(shot) => commands.build(shot.path())
     :links(shot) => output.print(commands.links(shot.path()))
-    :todo(shot, options) => output.print(commands.outstanding(shot.path(), options.may_copy))
+    :todo(shot, frames, options) =>
+      output.print(commands.outstanding(shot.path(), frames, options.may_copy))
     :done(shot, build, frames) => commands.done(shot.path(), build, frames)
   }
 }

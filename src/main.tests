@@ -918,7 +918,8 @@ test "todo and done say to build first if the shot isn't up to date" with scenar
     }
 
     before = shot_on_disk()
-    expect run_command(each("todo cut", "done cut 1 all")) == refused(2, [build_first])
+    expect run_command(each("todo cut", "todo cut 9", "done cut 1 all"))
+      == refused(2, [build_first])
     expect shot_on_disk() == before
   })
 }
@@ -940,6 +941,7 @@ test "todo and done fail wherever plan does, in the same way" with scenarios {
     (plan, before) = (run_command("plan cut"), shot_on_disk())
     expect plan.exit_code == exit_code and plan.stdout == ""
     expect run_command(each("todo cut", "done cut 1 all", "done cut x", "done cut 9 3-2")) == plan
+    expect run_command("todo cut 3-2") == plan
     expect shot_on_disk() == before
   })
 }
@@ -1075,6 +1077,69 @@ test "reports outlast a retake that's withdrawn, and holds can be copied" with s
     ])
     expect run_command("todo cut")
       == printed(["Build 3 ends at frame 12.", "Combine: frames 1, 7-8"])
+  })
+}
+
+// Builds the shot in README.md.
+fn with_talking_shot(scene: fn()) {
+  with_shot(() => {
+    mouth = "blank for 4\nrepeat 3 times\n1 for 2\n2 for 3\nend\n3 for 5\n"
+    write_file("cut/sheet.txt", "frames 24\nlayer BG\nsky for 24\nlayer A\n{mouth}")
+    write_file("cut/approved.txt", "first BG sky\nfirst A 1..3\n")
+    write_file("cut/batches/first/A/3.png", "smile")
+    expect run_command("build cut") == printed([
+      "layer BG, frames 1-24: add batches/first/BG/sky.png",
+      "layer A, frames 1-4: add blank.png",
+      "layer A, frames 5-6, 10-11, 15-16: add batches/first/A/1.png",
+      "layer A, frames 7-9, 12-14, 17-19: add batches/first/A/2.png",
+      "layer A, frames 20-24: add batches/first/A/3.png",
+      "Combine: frames 1-24",
+      "Made build 1.",
+    ])
+    scene()
+  })
+}
+
+test "todo is cut down to FRAMES" with scenarios {
+  with_talking_shot(() => {
+    heading = "Build 1 ends at frame 24."
+    expect run_command("todo cut 24, 8-12 5-9") == printed([heading, "Combine: frames 5-12, 24"])
+    expect run_command("todo cut --copy 1-8,13") == printed([
+      heading,
+      "Combine: frames 1, 5, 7",
+      "Copy frame 1 to frames 2-4",
+      "Copy frame 5 to frame 6",
+      "Copy frame 7 to frames 8, 13",
+    ])
+
+    // Frame 5 isn't there to be copied yet.
+    expect run_command("todo cut 15 --copy 16")
+      == printed([heading, "Combine: frame 15", "Copy frame 15 to frame 16"])
+
+    expect run_command("done cut 1 1-9") == printed(["Recorded: frames 1-9"])
+    expect run_command("todo cut 13-21 --copy") == printed([
+      heading,
+      "Combine: frame 20",
+      "Copy frame 5 to frames 15-16",
+      "Copy frame 7 to frames 13-14, 17-19",
+      "Copy frame 20 to frame 21",
+    ])
+    expect run_command("todo cut 2-9 --copy") == printed([heading, "Combine: nothing"])
+    expect run_command("todo cut 20-25")
+      == refused(2, ["'20-25' is outside the shot, which ends at frame 24"])
+    expect run_command("todo cut all") == printed([heading, "Combine: frames 10-24"])
+    expect run_command("todo cut all --copy") == run_command("todo cut --copy")
+  })
+}
+
+test "todo refuses a bad FRAMES as done does" with scenarios {
+  with_shot(() => {
+    expect run_command("build cut").exit_code == 0
+    for words in ["''", "' '", ",", "x", "-2", "1 3-2", "0", "1-6", "all 1"] {
+      result = run_command("todo cut {words}")
+      expect result.exit_code == 2 and result.stdout == ""
+      expect result == run_command("done cut 1 {words}")
+    }
   })
 }
 

@@ -141,42 +141,48 @@ spec fn is_updated(mark: Mark, last: Build, at: Size, began: Int, is_reported: B
 // What's still to be done. For each frame, `copies` has the frames to copy it to.
 pub data Jobs { combine: Ranges, copies: List<Ranges> }
 
-pub fn jobs(build: Build, may_copy: Bool) -> Jobs {
-  claim are_jobs_for(result, build, may_copy)
+// Returns the jobs that make the frames that were asked about right.
+pub fn jobs(build: Build, is_asked: [Bool], may_copy: Bool) -> Jobs {
+  require is_asked.size == build.plan.frames
+
+  claim are_jobs_for(result, build, is_asked, may_copy)
   claim spares_right_frames(result, build)
-  claim leaves_no_frame_wrong(result, build)
+  claim leaves_no_frame_wrong(result, build, is_asked)
 
   right = List.filled_by(build.plan.frames, at => is_right(build, at))
   sources = if may_copy {
-    find_sources(redo.stacks(build.plan), right)
+    // A frame that isn't right has to be combined before it's copied, so it has to be asked about.
+    ranks =
+      List.filled_by(right.size, at => if right[at] { 0 } else if is_asked[at] { 1 } else { 2 })
+    find_sources(redo.stacks(build.plan), ranks)
   } else {
     List.filled_by(right.size, at => Size(at))
   }
 
   prove every at, source in sources {
-    if may_copy { is_source(build, source, at) } else { source == at }
+    if may_copy { is_source(build, is_asked, source, at) } else { source == at }
   }
 
   // A source is its own source, so nothing is copied over it.
   prove every source in sources { sources[source] == source }
-  assign(sources, right)
+  assign(sources, List.filled_by(right.size, at => is_asked[at] and not right[at]))
 }
 
-// Each frame that isn't right goes under `combine`, or among the copies of its source.
-fn assign(sources: [Size], right: [Bool]) -> Jobs {
-  require right.size == sources.size, every source in sources { source < sources.size }
+// Each frame that's due goes under `combine`, or among the copies of its source.
+fn assign(sources: [Size], is_due: [Bool]) -> Jobs {
+  require is_due.size == sources.size, every source in sources { source < sources.size }
 
   claim result.copies.size == sources.size
   claim every frame: Int {
     result.combine.has(frame)
-      == (1 <= frame <= sources.size and not right[frame - 1] and sources[frame - 1] == frame - 1)
+      == (1 <= frame <= sources.size and is_due[frame - 1] and sources[frame - 1] == frame - 1)
   }
 
   claim every source, targets in result.copies {
     every frame: Int {
       targets.has(frame)
         == (1 <= frame <= sources.size
-          and not right[frame - 1]
+          and is_due[frame - 1]
           and sources[frame - 1] == source
           and source != frame - 1)
     }
@@ -184,7 +190,7 @@ fn assign(sources: [Size], right: [Bool]) -> Jobs {
 
   var combine = Ranges.new(), copies = List.filled(sources.size, Ranges.new())
   for at, source in sources {
-    if right[at] { continue }
+    if not is_due[at] { continue }
     if source == at { combine.add(at + 1) } else { copies[source].add(at + 1) }
   }
 
@@ -203,11 +209,14 @@ spec fn spares_right_frames(jobs: Jobs, build: Build) -> Bool {
   }
 }
 
-// Every frame is right, combined or copied. A copy is of an alike frame that's right or combined,
-// and that no copy overwrites, so their order doesn't matter.
-spec fn leaves_no_frame_wrong(jobs: Jobs, build: Build) -> Bool {
+// Every frame that was asked about is right, combined or copied. A copy is of an alike frame that's
+// right or combined, and that no copy overwrites, so their order doesn't matter.
+spec fn leaves_no_frame_wrong(jobs: Jobs, build: Build, is_asked: [Bool]) -> Bool {
   jobs.copies.size == build.plan.frames and every at in 0..build.plan.frames {
-    (is_right(build, at) or jobs.combine.has(at + 1) or is_overwritten(jobs, at))
+    (not is_asked[at]
+        or is_right(build, at)
+        or jobs.combine.has(at + 1)
+        or is_overwritten(jobs, at))
       and every source, targets in jobs.copies {
         if targets.has(at + 1) {
           redo.are_alike(build.plan.tracks, at, source)
@@ -218,51 +227,64 @@ spec fn leaves_no_frame_wrong(jobs: Jobs, build: Build) -> Bool {
   }
 }
 
-// Each frame that isn't right is combined if it's its own source, and is otherwise copied from
-// that.
-pub spec fn are_jobs_for(jobs: Jobs, build: Build, may_copy: Bool) -> Bool {
-  jobs.copies.size == build.plan.frames
+// Each frame that was asked about and isn't right is combined if it's its own source, and is
+// otherwise copied from that.
+pub spec fn are_jobs_for(jobs: Jobs, build: Build, is_asked: [Bool], may_copy: Bool) -> Bool {
+  jobs.copies.size == is_asked.size == build.plan.frames
     and (every frame: Int {
-      jobs.combine.has(frame) == takes_from(build, may_copy, frame, frame)
+      jobs.combine.has(frame) == takes_from(build, is_asked, may_copy, frame, frame)
     })
     and every at, targets in jobs.copies {
       every frame: Int {
-        targets.has(frame) == (frame != at + 1 and takes_from(build, may_copy, frame, at + 1))
+        targets.has(frame)
+          == (frame != at + 1 and takes_from(build, is_asked, may_copy, frame, at + 1))
       }
     }
 }
 
-// The frame isn't right, and this is its source.
-spec fn takes_from(build: Build, may_copy: Bool, frame: Int, source: Int) -> Bool {
+// The frame was asked about and isn't right, and this is its source.
+spec fn takes_from(
+  build: Build,
+  is_asked: [Bool],
+  may_copy: Bool,
+  frame: Int,
+  source: Int,
+) -> Bool {
   1 <= frame <= build.plan.frames
     and 1 <= source <= build.plan.frames
+    and is_asked[frame - 1]
     and not is_right(build, frame - 1)
-    and if may_copy { is_source(build, source - 1, frame - 1) } else { source == frame }
+    and if may_copy { is_source(build, is_asked, source - 1, frame - 1) } else { source == frame }
 }
 
-spec fn is_source(build: Build, source: Size, at: Size) -> Bool {
+spec fn is_source(build: Build, is_asked: [Bool], source: Size, at: Size) -> Bool {
   source < build.plan.frames
     and redo.are_alike(build.plan.tracks, at, source)
     and every other in 0..build.plan.frames {
       if redo.are_alike(build.plan.tracks, at, other) {
-        goes_first(source, is_right(build, source), other, is_right(build, other))
+        goes_first(source, rank_of(build, is_asked, source), other, rank_of(build, is_asked, other))
       }
     }
 }
 
-// A frame that's right goes before one that isn't, and otherwise the lower goes first.
-spec fn goes_first(at: Int, is_right: Bool, other: Int, other_is_right: Bool) -> Bool {
-  if is_right == other_is_right { at <= other } else { is_right }
+// The best source is a frame that's right, and the next best is one that was asked about.
+spec fn rank_of(build: Build, is_asked: [Bool], at: Size) -> Int {
+  if is_right(build, at) { 0 } else if is_asked[at] { 1 } else { 2 }
 }
 
-// For each frame, finds the lowest alike frame that's right, or else the lowest alike frame.
-fn find_sources(stacks: [List<redo.Ink>], right: [Bool]) -> List<Size> {
-  require right.size == stacks.size
+// The lower rank goes first, and otherwise the lower frame.
+spec fn goes_first(at: Int, rank: Int, other: Int, other_rank: Int) -> Bool {
+  if rank == other_rank { at <= other } else { rank < other_rank }
+}
+
+// For each frame, finds the lowest of the alike frames that have the lowest rank.
+fn find_sources(stacks: [List<redo.Ink>], ranks: [Int]) -> List<Size> {
+  require ranks.size == stacks.size
 
   claim result.size == stacks.size
   claim every at, source in result {
     source < stacks.size and stacks[source] == stacks[at] and every other in 0..stacks.size {
-      if stacks[other] == stacks[at] { goes_first(source, right[source], other, right[other]) }
+      if stacks[other] == stacks[at] { goes_first(source, ranks[source], other, ranks[other]) }
     }
   }
 
@@ -271,10 +293,10 @@ fn find_sources(stacks: [List<redo.Ink>], right: [Bool]) -> List<Size> {
     invariant every key, source in sources { source < at and stacks[source] == key }
     invariant every other in 0..at {
       sources.get(stacks[other]) is some(source)
-        and goes_first(source, right[source], other, right[other])
+        and goes_first(source, ranks[source], other, ranks[other])
     }
 
-    if sources.get(stack) is some(source) and (right[source] or not right[at]) { continue }
+    if sources.get(stack) is some(source) and ranks[source] <= ranks[at] { continue }
     sources[stack] = at
   }
 

@@ -109,9 +109,14 @@ spec fn says(line: [u8], lead: [u8], frames: Ranges) -> Bool {
 }
 
 // The second line has the frames to combine, and the rest are the copies to make.
-pub spec fn says_what_is_left(lines: [Text], build: Build, may_copy: Bool) -> Bool {
+pub spec fn says_what_is_left(
+  lines: [Text],
+  build: Build,
+  is_asked: [Bool],
+  may_copy: Bool,
+) -> Bool {
   last progress.jobs returned jobs
-    and progress.are_jobs_for(jobs, build, may_copy)
+    and progress.are_jobs_for(jobs, build, is_asked, may_copy)
     and lines.size >= 2
     and says(lines[1], "Combine: ", jobs.combine)
     and says_what_to_copy(lines[2..], jobs.copies)
@@ -132,11 +137,13 @@ spec fn is_copy_line(line: [u8], source: Frame, targets: Ranges) -> Bool {
   says(line, "Copy frame " + decimal(source) + " to ", targets)
 }
 
-pub fn outstanding(build: Build, may_copy: Bool) -> List<Text> {
-  claim says_what_is_left(result, build, may_copy)
+pub fn outstanding(build: Build, is_asked: [Bool], may_copy: Bool) -> List<Text> {
+  require is_asked.size == build.plan.frames
+
+  claim says_what_is_left(result, build, is_asked, may_copy)
   claim not result.has("Up to date.")
 
-  jobs = progress.jobs(build, may_copy)
+  jobs = progress.jobs(build, is_asked, may_copy)
   lines: List<Text> = [
     "Build {build.number} ends at frame {build.plan.frames}.",
     "Combine: {list(jobs.combine)}",

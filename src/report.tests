@@ -1,3 +1,4 @@
+import ./arguments
 import ./samples { plan_of }
 
 test "every gap is listed once, with all of its frames" {
@@ -12,11 +13,12 @@ test "every gap is listed once, with all of its frames" {
   ]
 }
 
-// The jobs that `todo --copy` prints, when the frames that have an x in `combined` are right.
-fn jobs_for(plan: Plan, combined: Str) -> Text {
+// The jobs that `todo FRAMES --copy` prints, when the frames that have an x in `combined` are
+// right.
+fn jobs_for(plan: Plan, combined: Str, asked: Str = "all") -> Text {
   build = progress.next_build(Built { last: none }, plan)
   reported = progress.record(build, 1, combined.bytes.map(sign => sign == 'x')).build
-  outstanding(reported, true)[1..].join("; ")
+  outstanding(reported, arguments.frames([asked], plan.frames), true)[1..].join("; ")
 }
 
 fn copying(layers: Str, combined: Str) -> Text { jobs_for(plan_of(layers), combined) }
@@ -29,6 +31,26 @@ test copying {
   "A . 1 .", "..."          => "Combine: frames 1-2; Copy frame 1 to frame 3"
   "A 1 1 1; B 1 2 .", "..." => "Combine: frames 1-3"
   "A 1 .; B . 1", ".."      => "Combine: frames 1-2"
+}
+
+fn copying_among(layers: Str, combined: Str, asked: Str) -> Text {
+  jobs_for(plan_of(layers), combined, asked)
+}
+
+test copying_among {
+  "A 1 1 1 1", "....", "1,3" => "Combine: frame 1; Copy frame 1 to frame 3"
+  "A 1 1 1 1", "x...", "3-4" => "Combine: nothing; Copy frame 1 to frames 3-4"
+  "A 1 1 1 1", "...x", "1-2" => "Combine: nothing; Copy frame 4 to frames 1-2"
+  "A 1 1 1 1", "x.x.", "3-4" => "Combine: nothing; Copy frame 1 to frame 4"
+  "A 1 1 2 2", "....", "3-4" => "Combine: frame 3; Copy frame 3 to frame 4"
+  "A 1 1 2 2", "x...", "1"   => "Combine: nothing"
+}
+
+test "nothing is copied from a frame that isn't right, and that nobody is told to combine" {
+  expect copying_among("A 1 1 1 1", "....", "3") == "Combine: frame 3"
+  expect copying_among("A 1 1 1 1", "....", "2,4") == "Combine: frame 2; Copy frame 2 to frame 4"
+  expect copying_among("A 1 2 1 2 1", ".x...", "3-5")
+    == "Combine: frame 3; Copy frame 2 to frame 4; Copy frame 3 to frame 5"
 }
 
 test "drawings are alike by their contents, and no drawing is like a blank" {
