@@ -1493,25 +1493,30 @@ fn Desk.report(edit self) {
   }
 }
 
-fn Desk.source(self, frame: Int) -> Int {
+// This is the whole shot's source, unless that isn't right and nobody would be told to combine it.
+fn Desk.source(self, frame: Int, asked: [Int]) -> Int {
   alike = @frames().filter(other => @wanted(other) == @wanted(frame))
-  alike.first_where(other => @is_right(other)) else alike[0]
+  usual = alike.first_where(other => @is_right(other)) else alike[0]
+  if @is_right(usual) or asked.has(usual) { usual } else { alike.filter(n => asked.has(n))[0] }
 }
 
-// Reports the work so far, and begins on what `todo` then says, with the copies in reverse.
-fn Desk.begin(edit self, may_copy: Bool) {
+// Reports the work so far, and begins on what `todo` then says, with the copies in reverse. An
+// empty `stretch` gives it no FRAMES.
+fn Desk.begin(edit self, may_copy: Bool, stretch: [Int] = []) {
   @report()
-  shown = run_command("todo cut{if may_copy { " --copy" } else { "" }}").stdout
+  words = stretch.map(frame => " {frame}").join("")
+  shown = run_command("todo cut{words}{if may_copy { " --copy" } else { "" }}").stdout
   expect shown.starts_with("Build {@builds.size} ends at frame {@frames().size}.\n")
 
-  wrong = @frames().filter(frame => not @is_right(frame))
+  asked = @frames().filter(frame => stretch.is_empty() or stretch.has(frame))
+  wrong = asked.filter(frame => not @is_right(frame))
   to_combine = frames_after("Combine: ", shown)
-  expect to_combine == wrong.filter(frame => not may_copy or @source(frame) == frame)
+  expect to_combine == wrong.filter(frame => not may_copy or @source(frame, asked) == frame)
 
   var copies = List<Job>()
   for source in @frames() {
     targets = frames_after("Copy frame {source} to ", shown)
-    expect targets == wrong.filter(n => may_copy and n != source and @source(n) == source)
+    expect targets == wrong.filter(n => may_copy and n != source and @source(n, asked) == source)
     for target in targets { copies.push(:duplicate(source, target)) }
   }
 
@@ -1532,6 +1537,17 @@ fn Desk.work(edit self) {
   @unreported.push(frame)
 }
 
+// Does all that `todo` says about these frames, which has to make them right and touch no other.
+fn Desk.finish_stretch(edit self, may_copy: Bool, places: [Place]) {
+  stretch = @frames().filter(frame => places.any(place => place == frame))
+  if stretch.is_empty() { return }
+
+  @begin(may_copy, stretch)
+  while not @jobs.is_empty() { @work() }
+  for frame in stretch { expect @film.get(frame) == @wanted(frame) }
+  expect @unreported.all(frame => stretch.has(frame))
+}
+
 type Place = Int where 1 <= it <= 4
 
 type Move =
@@ -1541,6 +1557,7 @@ type Move =
   | edit_blank
   | break_link(Place)
   | begin(Bool)
+  | finish_stretch(Bool, Place, Place, Place)
   | work(Place)         // this many jobs
   | late(Place, Place)  // a frame comes in that was combined this many builds ago
 
@@ -1575,6 +1592,7 @@ test "done and todo agree with a model, and doing what todo says makes the film 
           desk.build(studio, mended: frame)
         }
         :begin(copies) => desk.begin(copies)
+        :finish_stretch(copies, one, two, three) => desk.finish_stretch(copies, [one, two, three])
         :work(count) => for _ in 0..count { desk.work() }
         :late(frame, age) => if age < desk.builds.size {
           desk.report()
