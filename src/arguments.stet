@@ -37,6 +37,13 @@ pub fn frames(arguments: [Text], length: Count) -> List<Bool> {
 // The same for `todo`, where no FRAMES at all means the whole shot.
 pub fn frames_or_all(arguments: [Text], length: Count) -> List<Bool> {
   claim if succeeds { result.size == length }
+  claim if arguments.is_empty() {
+    succeeds and every is_named in result { is_named }
+  } else {
+    if succeeds {
+      last frames(words, _) returned named and words == arguments and result == named
+    }
+  }
 
   if arguments.is_empty() { List.filled(length, true) } else { frames(arguments, length) }
 }

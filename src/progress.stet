@@ -147,6 +147,7 @@ pub fn jobs(build: Build, is_asked: [Bool], may_copy: Bool) -> Jobs {
 
   claim are_jobs_for(result, build, is_asked, may_copy)
   claim spares_right_frames(result, build)
+  claim keeps_to(result, is_asked)
   claim leaves_no_frame_wrong(result, build, is_asked)
 
   right = List.filled_by(build.plan.frames, at => is_right(build, at))
@@ -206,6 +207,12 @@ spec fn spares_right_frames(jobs: Jobs, build: Build) -> Bool {
     if is_right(build, at) {
       not jobs.combine.has(at + 1) and not is_overwritten(jobs, at)
     }
+  }
+}
+
+spec fn keeps_to(jobs: Jobs, is_asked: [Bool]) -> Bool {
+  every at, was_asked in is_asked {
+    was_asked or (not jobs.combine.has(at + 1) and not is_overwritten(jobs, at))
   }
 }
 
