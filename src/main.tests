@@ -1612,3 +1612,23 @@ test "done and todo agree with a model, and doing what todo says makes the film 
     expect desk.jobs.is_empty()
   })
 }
+
+// Random moves seldom leave a source both wrong and outside the stretch, so this tries each way.
+test "with any one frame done or none, what todo says of any stretch makes it right"
+    with scenarios {
+  with_shot(() => {
+    var studio = stocked_studio(), desk = Desk {}
+    desk.change(edit studio, :retime([(1, 0), (2, 1), (1, 0), (1, 0)]))
+    if each(true, false) {
+      desk.jobs.push(:combine(each(1..=4)))
+      desk.work()
+    }
+
+    var places = List<Place>()
+    for place in 1..=4 {
+      if each(true, false) { places.push(place) }
+    }
+
+    desk.finish_stretch(true, places)
+  })
+}
