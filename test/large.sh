@@ -20,6 +20,9 @@ grep -qx 'Combine: frames 1-14400' out
 "$PROGRAM" todo . --copy > out
 grep -qx 'Copy frame 4799 to frames 4800, 9599-9600, 14399-14400' out
 [ "$(grep -c '^Copy' out)" -eq 2400 ]
+"$PROGRAM" todo . --copy $(seq 14400 -1 7201) > out
+grep -qx 'Copy frame 9599 to frames 9600, 14399-14400' out
+[ "$(grep -c '^Copy' out)" -eq 2400 ]
 "$PROGRAM" done . 1 $(seq 14400 -1 1) > out
 grep -qx 'Recorded: frames 1-14400' out
 
