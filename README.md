@@ -198,7 +198,7 @@ saved at any moment of a build is kept, whether in frames/ or in the old folder 
 
 **Comments (8).** That nothing in a comment is read is only tested, on generated lines.
 
-**What's left to do (10, 11).** Proved:
+**What's left to do (10, 11, 13, 14).** Proved:
 - `todo` and `done` go on only if the last build is the shot's present plan, with every link right.
 - A build keeps each frame's record, unless it drops the frame or mends one of its links. It counts
   as changing just the frames that it lists, and those that were alike to one of them.
@@ -207,14 +207,16 @@ saved at any moment of a build is kept, whether in frames/ or in the old folder 
   back as those. No other frame's record changes.
 - A frame is right exactly if it has a record, and the `Combine` line's rules wouldn't list it
   between the build that it matches and the last.
-- The `Combine` and `Copy` lines of `todo` read back as exactly the frames that aren't right, each
-  with the source that's described above. So no frame that's right is combined or overwritten. Each
-  copy is from an alike frame that's right or combined, and that no copy overwrites.
+- The `Combine` and `Copy` lines of `todo` read back as exactly the frames that were asked about and
+  aren't right, each with the source that's described above. With no FRAMES, every frame is asked
+  about. So no frame that's right, or that wasn't asked about, is combined or overwritten. Each copy
+  is from an alike frame that's right or combined, and that no copy overwrites.
 
-Only tested: reading BUILD and FRAMES, the `Changed since` line, the first line of `todo`, the order
-of its `Copy` lines, shots from before there were records, and that the records read back as they
-were saved. That the pictures end up right after a whole history of builds and reports is tested
-against a model of one compositor. It leaves out the two limits above, on blanks and late work.
+Only tested: reading BUILD and FRAMES, including `all`, the `Changed since` line, the first line of
+`todo`, the order of its `Copy` lines, shots from before there were records, and that the records
+read back as they were saved. That the pictures end up right after a whole history of builds and
+reports is tested against a model of one compositor. It leaves out the two limits above, on blanks
+and late work.
 
 **Reports (12).** Proved: `done` saves the same build number and plan that it found, and prints only
 after it has saved. That a report is whole or absent after a kill, a power cut or a failing disk,
