@@ -94,13 +94,18 @@ A copy may come from outside FRAMES, but only from a frame that's right. If no a
 yet, the lowest one in FRAMES is combined and copied from. So with nothing done, `15-16 --copy` says
 to combine frame 15 and copy it to frame 16.
 
-There are two ways in which a wrong picture can count as right:
+Even if every report is true, a wrong picture can count as right in these ways:
 - **A blank is taken to be clear.** Say that a frame loses its blank layer, the blank picture is
   edited, and the layer comes back. No build asks for that frame again, and work on it from before
   the edit is accepted. If the blank picture shows anything, combine such frames again yourself.
 - **The program can't know of late work until it's reported.** Say that work from an old build
   overwrites a frame just before someone copies it. That frame goes back on the list once the late
-  work is reported, but its copies don't. So have all work reported before anyone starts copying.
+  work is reported, but its copies don't. So have all work reported, and then run `todo` again,
+  before anyone starts copying.
+- **A change that's undone before the next build isn't noticed.** If a drawing is overwritten and
+  then put back, work from in between is accepted. Combine those frames again yourself.
+- **Build numbers start again if the frames folder is removed or moved away.** Work from before then
+  can pass for new work, so don't report it.
 
 ## A shot's folder
 | Path | What it is |
@@ -144,32 +149,36 @@ then prints `frames is missing, and a build will put it back`, and compares with
 ## What's proved, and what's tested
 The proofs hold for every input. They take Stet's library as given, such as that a rename renames,
 and they don't cover a crash or running out of memory. That a good shot on a sound disk does get
-built is only tested. The numbers are those of the rules in NOTES.md.
+built is only tested. The numbers are those of the rules in NOTES.md. "The plan" is the picture
+that's chosen for each frame of each layer, from the shot's files as they are now.
 
 **Timing (1).** Proved: every layer of a sheet or a plan has exactly the shot's frame count. A hold
 or a repeat adds just the frames that it should. Turning the lines of sheet.txt into those holds and
 repeats is only tested, against writing out generated sheets in full.
 
-**Takes (2, 3).** Proved: the plan is made from this shot's sheet.txt and approved.txt, and keeps
-the sheet's timing. A drawing comes from the last approval that covers it, and a range covers just
-its own numbers. Once the files have been read, the shot is blocked exactly when a frame's drawing
-isn't approved, or its picture is missing or empty. Turning the lines of approved.txt into approvals
-is only tested.
+**Approvals and retakes (2, 3, 4).** Proved:
+- The plan is made from this shot's sheet.txt and approved.txt, and keeps the sheet's timing.
+- A drawing comes from the last approval that covers it. A range stands for just its own numbers.
+- Once the files have been read, the shot is blocked exactly when a frame's drawing isn't approved,
+  or its picture is missing or empty.
+- One more approval changes only the links of the drawings that it covers, if the other pictures are
+  as they were.
+
+Only tested: reading the lines of approved.txt, and that a line covers just the drawings that it
+names, in the layer that it names.
 
 **Links (1, 3).** Proved: `build` installs only the plan that it has just made, so never a blocked
 shot. It makes a link for every frame of every layer, and no others. Each has its own name, with the
-sheet's format, and leads to the file of that frame's take, or to the blank picture. That's the file
-that was hashed.
-
-**Retakes (4).** Proved: one more approval changes no link in the plan but those of frames that show
-its drawings, if the other pictures are as they were.
+sheet's format, and leads to that frame's approved drawing, or to the blank picture. That's the same
+file that's checked for changes. Only tested: that nothing left by a crashed build ends up among the
+new links.
 
 **Frames to combine (5, 9).** Proved:
 - Pictures are compared by the SHA-256 of the whole file, if nobody changes it while it's read.
 - A frame is listed if a drawing in it was added, removed or changed, if two swapped places in the
   stack, if it has or had a blank and the two builds use different blank pictures, if one of its
   links is broken, or if the last build didn't have it. No other frame is listed.
-- The `Combine` line that `plan` and `build` print reads back as exactly those frames. They print
+- The `Combine` line that `plan` and `build` print lists exactly those frames. They print
   `Up to date.` in its place only if the plan is the last build's.
 - No command prints `Up to date.` unless it has read every one of the plan's links in the frames
   folder itself, and each led to the right picture.
@@ -184,14 +193,14 @@ Only tested: that the record of the last build reads back as it was saved.
 folder in only after making all of its links. That the frames folder is the old one or the new one
 after a kill, a power cut, a failing disk or another build is only tested, by simulating those. On a
 disk that can't swap folders, it can also be missing until the next `build`. Proved: if `plan` finds
-it missing and .frames.old there, and doesn't fail, it says so between the notes and the changes.
+it missing and .frames.old there, it says so, unless it fails.
 
 **Nobody's drawing is changed or deleted (7).** Proved: the program writes and deletes only in
 .frames.new, and renames only frames, .frames.old, .frames.new and what's in that. It may also
-rename a new .build.json over the one in frames/. It deletes a folder only if it's empty, and by
-name only .build.json, redo.txt, an unfinished save, .DS_Store or Thumbs.db. Anything else is first
-moved to .frames.new/.dropped, and deleted only if it isn't a file there. So those names aren't safe
-for a drawing.
+rename a new .build.json over the one in frames/. It deletes a folder only if it's empty. The only
+files that it deletes are .build.json, redo.txt, .DS_Store, Thumbs.db and those named like its own
+unfinished saves. Before it deletes an old link, it moves it to .frames.new/.dropped, and checks
+that it isn't a file. So don't save a drawing under any of those names.
 
 Only tested: that anything else in the frames folder stops a build before it starts, and that a file
 saved at any moment of a build is kept, whether in frames/ or in the old folder as it's cleared.
@@ -200,30 +209,33 @@ saved at any moment of a build is kept, whether in frames/ or in the old folder 
 
 **What's left to do (10, 11, 13, 14).** Proved:
 - `todo` and `done` go on only if the last build is the shot's present plan, with every link right.
-- A build keeps each frame's record, unless it drops the frame or mends one of its links. It counts
-  as changing just the frames that it lists, and those that were alike to one of them.
-- A reported frame is turned away, and loses its record, exactly if the latest build to change it
-  came after BUILD. The rest are recorded as matching the last build, and the `Recorded` line reads
-  back as those. No other frame's record changes.
+- A build keeps each frame's record, unless it discards the frame or mends one of its links. It
+  marks as changed just the frames that it lists, and those that were alike to one of them.
+- A reported frame is turned away, and loses its record, exactly if it was last marked as changed
+  after BUILD. The rest are recorded as matching the last build, and the `Recorded` line lists just
+  those. No other frame's record changes.
 - A frame is right exactly if it has a record, and the `Combine` line's rules wouldn't list it
   between the build that it matches and the last.
-- The `Combine` and `Copy` lines of `todo` read back as exactly the frames that were asked about and
+- The `Combine` and `Copy` lines of `todo` list exactly the frames that were asked about and
   aren't right, each with the source that's described above. With no FRAMES, every frame is asked
   about. So no frame that's right, or that wasn't asked about, is combined or overwritten. Each copy
   is from an alike frame that's right or combined, and that no copy overwrites.
 
-Only tested: reading BUILD and FRAMES, including `all`, the `Changed since` line, the first line of
-`todo`, the order of its `Copy` lines, shots from before there were records, and that the records
-read back as they were saved. That the pictures end up right after a whole history of builds and
-reports is tested against a model of one compositor. It leaves out the two limits above, on blanks
-and late work.
+Only tested:
+- That what was saved about each frame is found again for that frame. The rules above rely on it.
+- Reading BUILD and FRAMES, including `all`.
+- The `Changed since` line, the first line of `todo`, and the order of its `Copy` lines.
+- Shots from before there were records.
+- That the pictures end up right after a whole history of builds and reports. This is tested against
+  a model of one compositor, which leaves out the ways in which a wrong picture can count as right
+  (see "Keeping track of what has been combined").
 
-**Reports (12).** Proved: `done` saves the same build number and plan that it found, and prints only
-after it has saved. That a report is whole or absent after a kill, a power cut or a failing disk,
-that earlier ones survive those in `done` and `build`, that a failure records nothing, and that two
-at once both count is only tested, by simulating those.
+**Reports (12).** Proved: `done` leaves the last build's number and plan as they were, and prints
+only after it has saved. The rest is only tested, by simulation. After a kill, a power cut or a disk
+failure in `done` or `build`, a report is whole or absent, and earlier ones are kept. A `done` that
+fails records nothing, and two at once both count.
 
-**No crashes.** Proved: nothing in a shot's files can make the program's own code overflow a number
+**Odd input.** Proved: nothing in a shot's files can make the program's own code overflow a number
 or index out of range.
 
 **The rest** is only tested: the exit codes, the notes, the reasons for a block, the list of changes
