@@ -1,12 +1,7 @@
 # Notes
 
 ## Open questions about the spec
-- **What should `todo FRAMES --copy` say if a source is outside FRAMES, and isn't right yet?** The
-  ticket keeps a copy wherever it's from. So on README.md's shot with nothing done, `15-16` would
-  give `Combine: nothing` and `Copy frame 5 to frames 15-16`. That copies a missing or stale
-  picture, which breaks rule 10, and rule 13 forbids combining frame 5. In just that case, the
-  lowest alike frame in FRAMES is combined and copied from: `Combine: frame 15` and
-  `Copy frame 15 to frame 16`. So two people who share a shot may each combine the same picture.
+None.
 
 ## Rules that must always hold
 1. Every layer has exactly the shot's frame count, including its blanks, and each frame shows what
@@ -58,6 +53,8 @@ The owner has settled these:
 - `todo` reads FRAMES as `done` does, and fails in the same way, with a fault in the shot first. It
   keeps its first line, and cuts the `Combine` line and each copy's targets down to FRAMES. A `Copy`
   line with no target left is dropped.
+- With FRAMES and `--copy`, if no alike frame is right, the lowest one in FRAMES is combined and
+  copied from. So two people who share a shot may each combine the same picture.
 
 These are the program's own choices:
 - An empty picture file counts as missing. A link, a pipe or a folder in a picture's place is an
