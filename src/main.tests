@@ -1143,6 +1143,51 @@ test "todo refuses a bad FRAMES as done does" with scenarios {
   })
 }
 
+const stranded = "the last build is in .frames.old, so remove frames and build again"
+
+test "an empty frames folder doesn't cost the reports that a crash left aside" with scenarios {
+  with_talking_shot(() => {
+    write_file("cut/batches/fix1/A/2.png", "better")
+    write_file("cut/approved.txt", "first BG sky\nfirst A 1..3\nfix1 A 2\n")
+    expect run_command("build cut").exit_code == 0
+    expect run_command("done cut 2 1-6").exit_code == 0
+    log = read_file("cut/frames/redo.txt")
+    set_frames_aside()
+    make_build_folder("frames", :empty)
+    if each(false, true) { write_file("cut/frames/.DS_Store", "x") }
+
+    before = shot_on_disk()
+    for command in ["build cut", "done cut 1 all", "todo cut", "plan cut"] {
+      expect run_command(command) == refused(2, [stranded])
+    }
+
+    expect run_command("links cut").exit_code == 0
+    expect shot_on_disk() == before
+
+    remove_from_shot("frames")
+    expect run_command("build cut") == printed(["Up to date."])
+    expect run_command("todo cut") == printed(["Build 2 ends at frame 24.", "Combine: frames 7-24"])
+    expect read_file("cut/frames/redo.txt") == log
+  })
+}
+
+test "a fault in the shot, and then someone's file, is reported before a stranded build"
+    with scenarios {
+  with_shot(() => {
+    expect run_command("build cut").exit_code == 0
+    set_frames_aside()
+    command = each("plan cut", "build cut", "todo cut", "done cut 1 all")
+    write_file("cut/frames/mine.png", "painted")
+    expect run_command(command)
+      == refused(2, ["no build made these, so move them away first", "  cut/frames/mine.png"])
+
+    if each(false, true) { remove_file("cut/frames/mine.png") }
+    remove_file("cut/blank.png")
+    expect run_command(command)
+      == refused(1, ["the shot is blocked", "  layer A, frame 5: blank.png is missing or empty"])
+  })
+}
+
 // Makes build 2 of a shot of three frames. Only frame 2 has changed, and frames 1 and 2 are right.
 fn with_reports(scene: fn()) {
   with_shot(() => {
