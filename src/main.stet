@@ -70,6 +70,15 @@ claim before io.Folder.rename(_, _, to) {
   to != ".frames.new/.dropped" or last frames.list_leftovers(_, ".frames.new") returned _
 }
 
+// The only copy of a shot's records is never cleared away. The folder that was set aside is put
+// back, unless it has just been seen to have no record, or the frames folder to have one.
+claim before io.Folder.rename(_, from, to) {
+  if from == ".frames.old" and to != "frames" {
+    last io.Folder.exists(_, path) returned is_there
+      and path == if is_there { "frames/.build.json" } else { ".frames.old/.build.json" }
+  }
+}
+
 claim before io.Folder.rename_new(top, from, to, _, into) {
   is_staged(top, from) and is_staged(top, to) and into is none
 }

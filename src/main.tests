@@ -598,7 +598,9 @@ test "a missing frames folder doesn't hide frames to discard, a block or a mista
   })
 }
 
-type Condition = absent | empty | whole | link_removed | link_redirected
+type Condition = absent | empty | littered | whole | link_removed | link_redirected
+
+fn Condition.has_record(self) -> Bool { self is :whole | :link_removed | :link_redirected }
 
 // Makes a folder as the build of one frame left it, or as it was changed since.
 fn make_build_folder(name: Str, condition: Condition) {
@@ -608,6 +610,7 @@ fn make_build_folder(name: Str, condition: Condition) {
     cut = io.Folder.open_to_edit("cut")
     cut.make_folders(name)
     if condition is :empty { return }
+    if condition is :littered { return cut.save("{name}/Thumbs.db", "icons") }
 
     cut.save("{name}/.build.json", record_of("first", "A", "1"))
     cut.make_folders("{name}/A")
@@ -635,6 +638,23 @@ test "whatever is set aside, only a whole frames folder is up to date" with scen
     build = run_command("build cut")
     expect build.exit_code == 0 and not build.stdout.contains(frames_missing)
     expect pictures("A") == "a1\n"
+  })
+}
+
+test "whatever is set aside, no command loses the last record or numbers builds afresh"
+    with scenarios {
+  with_shot(() => {
+    write_file("cut/sheet.txt", "frames 1\nlayer A\n1 for 1")
+    write_file("cut/batches/first/A/1.png", each("a1\n", "edited"))
+    (in_place, aside) = (each(Condition.all), each(Condition.all))
+    make_build_folder("frames", in_place)
+    make_build_folder(".frames.old", aside)
+
+    result = run_command(each("build cut", "done cut 1 all"))
+    if in_place.has_record() or aside.has_record() {
+      expect not result.stdout.contains("Made build 1.")
+      expect ["frames", ".frames.old"].any(name => read_file("cut/{name}/.build.json") is not none)
+    }
   })
 }
 
@@ -1215,6 +1235,30 @@ test "whatever fails, a build loses no report" with scenarios {
     _ = simulate(() => run_command("build cut"))
     write_file("cut/approved.txt", first_approvals)
     expect run_command("build cut").exit_code == 0
+    expect still_to_do() == "Combine: frame 3"
+  })
+}
+
+test "no report is lost if a killed build's frames folder is made again by hand" with scenarios {
+  with_reports(() => {
+    approve_retake()
+    last_operation = 400
+    operation = each(1..=last_operation)
+    (_, killed) = sim.pause_at_file_operation(
+      operation,
+      1m,
+      () => start_command("build cut").wait_for_exit(1m),
+      _ => scenarios.kill(),
+    )
+
+    if operation == last_operation { expect killed is none }  // So no moment was left out.
+    make_build_folder("frames", :empty)
+    write_file("cut/approved.txt", first_approvals)
+    if run_command("build cut") == refused(2, [stranded]) {
+      remove_from_shot("frames")
+      expect run_command("build cut").exit_code == 0
+    }
+
     expect still_to_do() == "Combine: frame 3"
   })
 }
