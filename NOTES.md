@@ -23,6 +23,8 @@ None.
     one.
 13. With FRAMES, `todo` never asks for a frame outside them to be combined or overwritten.
 14. `todo` prints the same whole report with `all` as with no FRAMES.
+15. No command deletes the only copy of a shot's records, or starts build numbers again while frames
+    or .frames.old holds one.
 
 ## Other rules
 The owner has settled these:
@@ -55,6 +57,8 @@ The owner has settled these:
   line with no target left is dropped.
 - With FRAMES and `--copy`, if no alike frame is right, the lowest one in FRAMES is combined and
   copied from. So two people who share a shot may each combine the same picture.
+- If .frames.old holds a record, and frames is empty or holds only litter, every command but `links`
+  changes nothing and exits with 2. A fault in the shot, or someone's file in frames, comes first.
 
 These are the program's own choices:
 - An empty picture file counts as missing. A link, a pipe or a folder in a picture's place is an
@@ -72,7 +76,7 @@ These are the program's own choices:
 - A link that was removed or pointed elsewhere is mended, and its frame is redone.
 - Anything in the frames folder that no build made stops `plan` and `build`, except for .DS_Store
   and Thumbs.db, which are dropped wherever they are. So does a damaged frames/.build.json. With no
-  frames folder, the next build is a first one.
+  record in frames or .frames.old, the next build is a first one. A damaged one counts as a record.
 - A file that's saved among the links during a build may end up in .frames.new. The build then
   names it and exits with 2, though the new links are in place.
 - A build prints its changes before it makes them, and `Made build N.` once all is done. If it can't

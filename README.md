@@ -144,7 +144,10 @@ and one that no frame uses, such as `not`, only gets a note. Put a remark in a c
 
 **After a crash** on a disk that can't swap folders, `frames` may be left as `.frames.old`. `plan`
 then prints `frames is missing, and a build will put it back`, and compares with the build in
-`.frames.old`. If nothing else differs, it ends with `Combine: nothing`.
+`.frames.old`. If nothing else differs, it ends with `Combine: nothing`. Don't make the folder again
+yourself. If you do, every command but `links` exits with 2, and says
+`the last build is in .frames.old, so remove frames and build again`. Doing that brings back the
+build and its reports.
 
 ## What's proved, and what's tested
 The proofs hold for every input. They take Stet's library as given, such as that a rename renames,
@@ -234,6 +237,10 @@ Only tested:
 only after it has saved. The rest is only tested, by simulation. After a kill, a power cut or a disk
 failure in `done` or `build`, a report is whole or absent, and earlier ones are kept. A `done` that
 fails records nothing, and two at once both count.
+
+**The only copy of the records (15).** Proved: .frames.old is cleared away only if it has just been
+seen to have no record, or frames to have one. A shot is taken to have no last build only if neither
+has a record. That removing an empty frames folder brings the reports back is only tested.
 
 **Odd input.** Proved: nothing in a shot's files can make the program's own code overflow a number
 or index out of range.

@@ -58,6 +58,10 @@ pub fn Built.is_up_to_date(self, plan: Plan) -> Bool {
 pub data Strangers { paths: List<Text> }
 pub data BadRecord { path: Text, reason: Text }
 
+// The only record is in .frames.old, and a frames folder that has none keeps it from being put
+// back.
+pub data Stranded {}
+
 pub fn inspect(shot: io.Folder) -> Built {
   claim never uses files except [files.read]
   claim before io.Folder.subfolder(top, _) { top.name == shot.name }
@@ -77,9 +81,11 @@ pub fn inspect(shot: io.Folder) -> Built {
     has_every_link(build.plan)
   }
 
-  // A build is only taken for the first if there's no record, or no folder to hold one.
+  // A build is only taken for the first if neither folder has a record, or there's none to hold
+  // one.
   claim if succeeds and result.last is none {
-    last read_record returned none or (was_absent(frames_folder) and was_absent(aside_folder))
+    (last read_record returned none and was_absent(".frames.old/.build.json"))
+      or (was_absent(frames_folder) and was_absent(aside_folder))
   }
 
   claim if succeeds {
@@ -99,10 +105,14 @@ pub fn inspect(shot: io.Folder) -> Built {
   folder = shot.subfolder(if has_frames { frames_folder } else { aside_folder })
   last = read_record(folder)
   refuse_strangers(folder, last)
+  if last is none and has_record(shot, aside_folder) { fail Stranded {} }
+
   build = last else return Built { last: none, is_set_aside }
   log = folder.read(log_file) catch io.Error { reason: :missing, .. } { [] }
   Built { last: build, broken: broken_links(folder, build.plan), log, is_set_aside }
 }
+
+fn has_record(shot: io.Folder, name: Str) -> Bool { shot.exists("{name}/{record_file}") }
 
 // Each of the plan's links was read in the frames folder itself, and led to the right picture.
 pub spec fn has_every_link(plan: Plan) -> Bool {
@@ -340,6 +350,7 @@ pub fn tidy(shot: io.Folder) {
   shot.sync()
   clear_staging(shot)
   if not shot.exists(aside_folder) or not shot.exists(frames_folder) { return }
+  if has_record(shot, aside_folder) and not has_record(shot, frames_folder) { fail Stranded {} }
 
   // It's renamed first, so that a half-removed folder is never taken for the last build.
   shot.rename(aside_folder, staging_folder)

@@ -207,6 +207,8 @@ fn main() -> u8 {
         exit_trouble,
         "{bad.path} is damaged ({bad.reason}). Move its folder away, and build again",
       )
+      frames.Stranded(_) =>
+        complain(exit_trouble, "the last build is in .frames.old, so remove frames and build again")
       commands.Unreported(unreported) => complain(
         exit_trouble,
         "nothing was built, since its changes couldn't be printed ({unreported.error.unquoted()})",

@@ -631,6 +631,11 @@ test "whatever is set aside, only a whole frames folder is up to date" with scen
     make_build_folder(".frames.old", aside)
 
     plan = run_command("plan cut")
+    if in_place is :empty | :littered and aside.has_record() {
+      expect plan == refused(2, [stranded]) and run_command("build cut") == plan
+      return
+    }
+
     expect plan.exit_code == 0
     expect plan.stdout.contains("Up to date.") == (in_place is :whole)
     expect plan.stdout.contains(frames_missing) == (in_place is :absent and aside is not :absent)
