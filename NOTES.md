@@ -25,6 +25,8 @@ None.
 14. `todo` prints the same whole report with `all` as with no FRAMES.
 15. No command deletes the only copy of a shot's records, or starts build numbers again while frames
     or .frames.old holds one.
+16. However often `plan` and `todo` are run, `done` and `build` get their turn. `plan` and `todo`
+    change nothing, and never answer from a half-made build or report.
 
 ## Other rules
 The owner has settled these:
@@ -90,8 +92,10 @@ These are the program's own choices:
   `build` puts the folder back without a word, so it prints `Up to date.` if nothing else differs.
 - Frame numbers have four digits, and more from 10000 on. There's no limit on a shot's length but
   memory, and running out ends the program with exit code 102.
-- Commands on the same shot wait for a build that's under way, except for `links`. That includes a
-  build whose output is waiting for its reader.
+- Commands on the same shot wait for a build or a report that's under way, except for `links`. That
+  includes one whose output is waiting for its reader.
+- `done` and `build` wait for `plan` or `todo` only while it fetches frames/.build.json. So those
+  may answer as things were before a report or a build that came in while they ran.
 - `done` looks at the shot before BUILD and FRAMES, so a blocked shot exits with 1 whatever they
   say.
 - FRAMES may be several arguments. Spare commas and leading zeros are ignored, and `all` has to

@@ -242,6 +242,9 @@ fails records nothing, and two at once both count.
 seen to have no record, or frames to have one. A shot is taken to have no last build only if neither
 has a record. That removing an empty frames folder brings the reports back is only tested.
 
+**Taking turns (16).** Only tested: that `plan` and `todo` keep `done` and `build` waiting just
+while they fetch the record, and that they never see half of a build or a report.
+
 **Odd input.** Proved: nothing in a shot's files can make the program's own code overflow a number
 or index out of range.
 

@@ -19,8 +19,9 @@ pub data Unreported { error: io.Error }
 pub data NotBuilt {}
 
 pub fn preview(path: Path) -> List<Text> {
-  claim never uses files except [files.read, io.Folder.lock]
+  claim never uses files except [files.read, frames.peek]
   claim if succeeds { reports_the_work(result) }
+  claim if succeeds { hides_no_bad_link(result) }
 
   // A missing frames folder is reported between the notes and the changes.
   claim if succeeds {
@@ -37,10 +38,9 @@ pub fn preview(path: Path) -> List<Text> {
   }
 
   folder = io.Folder.open_to_read(path)
-  _lock = folder.lock(shared: true)
+  built = peek(folder)
   current = shot.read(folder)
   (plan, notices) = (current.plan, current.notices(folder))
-  built = frames.inspect(folder)
   if built.is_up_to_date(plan) { return notices + [up_to_date] }
 
   warnings: List<Text> = if built.is_set_aside { [frames_missing] } else { [] }
@@ -55,11 +55,10 @@ pub fn build(path: Path) {
 
   // Its marks are carried over from the build that was found.
   claim before frames.install(_, made, _) {
-    last frames.inspect returned found
-      and last progress.next_build(from, _) returned next
-      and from == found
-      and next == made
+    last progress.next_build returned next and next == made
   }
+
+  claim before progress.next_build(from, _) { frames.was_found(from) }
 
   // The list loses nothing, and this build's entry starts a line of its own.
   claim before frames.install(_, made, saved) {
@@ -96,7 +95,7 @@ pub fn build(path: Path) {
   frames.restore(folder)
   current = shot.read(folder)
   (plan, notices) = (current.plan, current.notices(folder))
-  built = frames.inspect(folder)
+  built = frames.inspect(folder, frames.take_snapshot(folder))
   frames.tidy(folder)
   if built.is_up_to_date(plan) { return output.print(notices + [up_to_date]) }
 
@@ -118,7 +117,8 @@ pub fn links(path: Path) -> List<Text> {
 }
 
 pub fn outstanding(path: Path, frame_words: [Text], may_copy: Bool) -> List<Text> {
-  claim never uses files except [files.read, io.Folder.lock]
+  claim never uses files except [files.read, frames.peek]
+  claim before current_build(built, plan) { were_read(built, plan) }
   claim if succeeds {
     last current_build returned found
       and last arguments.frames_or_all(words, _) returned is_asked
@@ -127,12 +127,14 @@ pub fn outstanding(path: Path, frame_words: [Text], may_copy: Bool) -> List<Text
   }
 
   folder = io.Folder.open_to_read(path)
-  _lock = folder.lock(shared: true)
-  last = current_build(folder)
+  built = peek(folder)
+  last = current_build(built, current_plan(folder))
   report.outstanding(last, arguments.frames_or_all(frame_words, last.plan.frames), may_copy)
 }
 
 pub fn done(path: Path, build_word: Str, frame_words: [Text]) {
+  claim before current_build(built, plan) { were_read(built, plan) }
+
   // It saves the build that it found, with this report's records or with those that it had.
   claim before frames.rewrite_record(_, saved) {
     last current_build returned found
@@ -170,7 +172,8 @@ pub fn done(path: Path, build_word: Str, frame_words: [Text]) {
 
   folder = io.Folder.open_to_edit(path)
   _lock = folder.lock()
-  last = current_build(folder)
+  plan = current_plan(folder)
+  last = current_build(frames.inspect(folder, frames.take_snapshot(folder)), plan)
   began = arguments.build_number(build_word, last.number)
   receipt = progress.record(last, began, arguments.frames(frame_words, last.plan.frames))
 
@@ -188,22 +191,35 @@ pub fn done(path: Path, build_word: Str, frame_words: [Text]) {
   }
 }
 
-// Returns the last build, if `plan` would call it up to date. The caller has to hold the shot's
-// lock.
-fn current_build(folder: io.Folder) -> Build {
-  claim never uses files except [files.read]
-  claim if succeeds {
-    last shot.read returned current
-      and last frames.inspect returned found
-      and is_in_place(found, current.plan)
-      and found.last == result
+// Looks at the last build without keeping `done` or `build` waiting. Call this before reading the
+// shot, since a plan from before that build would seem to undo it.
+fn peek(folder: io.Folder) -> Built {
+  claim if succeeds { frames.was_found(result) }
+
+  frames.peek(folder) catch trouble {
+    _ = current_plan(folder)  // A fault in the shot is reported first.
+    fail trouble
   }
+}
+
+fn current_plan(folder: io.Folder) -> Plan {
+  claim never uses files except [files.read]
 
   current = shot.read(folder)
   _ = current.notices(folder)  // These aren't printed, but `plan` can fail in looking for them.
-  built = frames.inspect(folder)
-  if not built.is_up_to_date(current.plan) { fail NotBuilt {} }
+  current.plan
+}
+
+// Returns the last build, if the `plan` command would call it up to date.
+fn current_build(take built: Built, plan: Plan) -> Build {
+  claim if succeeds { is_in_place(built, plan) and built.last == result }
+
+  if not built.is_up_to_date(plan) { fail NotBuilt {} }
   built.last else fail NotBuilt {}
+}
+
+spec fn were_read(built: Built, plan: Plan) -> Bool {
+  frames.was_found(built) and last shot.read returned current and current.plan == plan
 }
 
 spec fn is_in_place(built: Built, plan: Plan) -> Bool {

@@ -62,13 +62,104 @@ pub data BadRecord { path: Text, reason: Text }
 // back.
 pub data Stranded {}
 
-pub fn inspect(shot: io.Folder) -> Built {
-  claim never uses files except [files.read]
+// The last build's folder and its record, as they were at one moment. No command changes a link in
+// place, so the folder's links stay as they were for as long as it keeps its name.
+pub type Snapshot { folder: io.Folder, stat: io.Stat, record: List<u8>?, is_set_aside: Bool }
+
+// Returns none if there's no such folder. The caller has to hold the shot's lock.
+pub fn take_snapshot(shot: io.Folder) -> Snapshot? {
+  // `done` and `build` may be waiting, so it reads no link or picture.
+  claim never uses files except [
+    io.Folder.exists,
+    io.Folder.subfolder,
+    io.Folder.stat,
+    io.Folder.read,
+  ]
+  claim before io.Folder.read(_, path) { path == ".build.json" }
   claim before io.Folder.subfolder(top, _) { top.name == shot.name }
+
+  claim if succeeds {
+    (result is none) == (was_absent("frames") and was_absent(".frames.old"))
+  }
+
+  claim if succeeds and result is some(snapshot) {
+    snapshot.is_set_aside == was_absent("frames")
+      and any io.Folder.subfolder(_, path) returned folder {
+        folder.name == snapshot.folder.name
+          and path == if snapshot.is_set_aside { ".frames.old" } else { "frames" }
+      }
+  }
+
+  // A record that can't be read isn't taken for a missing one.
+  claim if succeeds and result is some(snapshot) {
+    match snapshot.record {
+      some(record) => last io.Folder.read returned saved and saved == record
+      none => was_missing(".build.json")
+    }
+  }
+
+  is_set_aside = not shot.exists(frames_folder)
+  if is_set_aside and not shot.exists(aside_folder) { return none }
+
+  folder = shot.subfolder(build_folder(is_set_aside))
+  stat = folder.stat() else fail folder.error("", :missing)
+  record = some(folder.read(record_file)) catch io.Error { reason: :missing, .. } { none }
+  Snapshot { folder, stat, record, is_set_aside }
+}
+
+fn build_folder(is_set_aside: Bool) -> Str {
+  if is_set_aside { aside_folder } else { frames_folder }
+}
+
+// The snapshot keeps its folder open, so no newer one can pass for it.
+fn was_replaced(shot: io.Folder, snapshot: Snapshot?) -> Bool {
+  taken = snapshot else return false
+  now = shot.stat(build_folder(taken.is_set_aside)) else return true
+  not now.is_same_file(taken.stat)
+}
+
+// Inspects the last build for a caller that doesn't hold the shot's lock. Shared locks that overlap
+// would keep `done` and `build` out forever, so this has one only while it takes a snapshot. If a
+// build then replaces the folder, it starts again.
+pub fn peek(shot: io.Folder) -> Built {
+  claim never uses files except [files.read, io.Folder.lock]
+  claim if succeeds { was_found(result) }
+
+  loop {
+    lock = shot.lock(shared: true)
+    snapshot = take_snapshot(shot)
+    _ = take lock
+
+    built = inspect(shot, snapshot) catch trouble {
+      if was_replaced(shot, snapshot) { continue }
+      fail trouble
+    }
+
+    if not was_replaced(shot, snapshot) { return built }
+  }
+}
+
+// It's what `inspect` last found, in a snapshot of the disk. So it has no build only if no record
+// was there, and it's only up to date if its links are where a compositor looks for them.
+pub spec fn was_found(built: Built) -> Bool {
+  last inspect returned found
+    and identical(found, built)
+    and (any take_snapshot returned snapshot {
+      built.is_set_aside == (snapshot is some(taken) and taken.is_set_aside)
+    })
+    and match built.last {
+      some(build) => if built.is_up_to_date(build.plan) { has_every_link(build.plan) }
+      none => (was_missing(".build.json") and was_absent(".frames.old/.build.json"))
+        or (was_absent("frames") and was_absent(".frames.old"))
+    }
+}
+
+pub fn inspect(shot: io.Folder, snapshot: Snapshot?) -> Built {
+  claim never uses files except [files.read]
 
   // The last build is the one in the record, and its links have been checked.
   claim if succeeds and result.last is some(build) {
-    last read_record returned recorded
+    last Snapshot.build returned recorded
       and recorded == build
       and build.number < Int.max_value()
       and last broken_links(_, checked) returned broken
@@ -76,20 +167,17 @@ pub fn inspect(shot: io.Folder) -> Built {
       and broken == result.broken
   }
 
-  // A build is only up to date if its links are where a compositor looks for them.
-  claim if succeeds and result.last is some(build) and result.is_up_to_date(build.plan) {
-    has_every_link(build.plan)
+  claim if succeeds and result.last is some(build) and result.broken.is_empty() {
+    snapshot is some(taken) and has_every_link_in(taken.folder, build.plan)
   }
 
-  // A build is only taken for the first if neither folder has a record, or there's none to hold
-  // one.
-  claim if succeeds and result.last is none {
-    (last read_record returned none and was_absent(".frames.old/.build.json"))
-      or (was_absent(frames_folder) and was_absent(aside_folder))
+  // A build is only taken for the first if neither folder has a record, or neither is there.
+  claim if succeeds and result.last is none and snapshot is some(taken) {
+    taken.record is none and was_absent(".frames.old/.build.json")
   }
 
   claim if succeeds {
-    result.is_set_aside == (was_absent("frames") and not was_absent(".frames.old"))
+    result.is_set_aside == (snapshot is some(taken) and taken.is_set_aside)
   }
 
   // The list of frames to combine only starts again if it's gone.
@@ -98,18 +186,15 @@ pub fn inspect(shot: io.Folder) -> Built {
       or any io.Folder.read(_, path) returned text { path == "redo.txt" and text == result.log }
   }
 
-  has_frames = shot.exists(frames_folder)
-  is_set_aside = not has_frames and shot.exists(aside_folder)
-  if not has_frames and not is_set_aside { return Built { last: none } }
-
-  folder = shot.subfolder(if has_frames { frames_folder } else { aside_folder })
-  last = read_record(folder)
-  refuse_strangers(folder, last)
+  taken = snapshot else return Built { last: none }
+  is_set_aside = taken.is_set_aside
+  last = taken.build()
+  refuse_strangers(taken.folder, last)
   if last is none and has_record(shot, aside_folder) { fail Stranded {} }
 
   build = last else return Built { last: none, is_set_aside }
-  log = folder.read(log_file) catch io.Error { reason: :missing, .. } { [] }
-  Built { last: build, broken: broken_links(folder, build.plan), log, is_set_aside }
+  log = taken.folder.read(log_file) catch io.Error { reason: :missing, .. } { [] }
+  Built { last: build, broken: broken_links(taken.folder, build.plan), log, is_set_aside }
 }
 
 fn has_record(shot: io.Folder, name: Str) -> Bool { shot.exists("{name}/{record_file}") }
@@ -117,9 +202,13 @@ fn has_record(shot: io.Folder, name: Str) -> Bool { shot.exists("{name}/{record_
 // Each of the plan's links was read in the frames folder itself, and led to the right picture.
 pub spec fn has_every_link(plan: Plan) -> Bool {
   any io.Folder.subfolder(_, path) returned folder {
-    path == "frames" and every track in plan.tracks {
-      every at in 0..plan.frames { was_intact(folder, track, at, plan.format) }
-    }
+    path == "frames" and has_every_link_in(folder, plan)
+  }
+}
+
+spec fn has_every_link_in(folder: io.Folder, plan: Plan) -> Bool {
+  every track in plan.tracks {
+    every at in 0..plan.frames { was_intact(folder, track, at, plan.format) }
   }
 }
 
@@ -131,14 +220,14 @@ spec fn was_missing(name: Str) -> Bool {
   any io.Folder.read(_, path) failed error { path == name and error.reason is :missing }
 }
 
-fn read_record(folder: io.Folder) -> Build? {
+fn Snapshot.build(self) -> Build? {
   claim if succeeds and result is some(found) { 1 <= found.number < Int.max_value() }
 
-  // A record that can't be read isn't taken for a missing one.
-  claim if succeeds and result is none { was_missing(".build.json") }
+  // A damaged record isn't taken for a missing one.
+  claim if succeeds and result is none { @record is none }
 
-  path = folder.name_of(record_file)
-  saved = folder.read(record_file) catch io.Error { reason: :missing, .. } { return none }
+  path = @folder.name_of(record_file)
+  saved = try @record
   build = json.decode_saved<Build>(saved) catch e { fail BadRecord { path, reason: "{e}" } }
   if build.number < 1 or build.number == Int.max_value() {
     fail BadRecord { path, reason: "its number is {build.number}" }
