@@ -1168,6 +1168,33 @@ test "todo refuses a bad FRAMES as done does" with scenarios {
   })
 }
 
+test "a misnamed retake gets a note, and blocks nothing" with scenarios {
+  with_talking_shot(() => {
+    remove_from_shot("frames")
+    changes = run_command("plan cut").stdout
+    write_file("cut/batches/fix1/A/2.PNG", "better")
+    expect run_command("build cut")
+      == printed(["Note: batches/fix1/A/2.PNG is misnamed", "{changes}Made build 1."])
+
+    for file in ["2027.01.08/A/2.png", "2027.01.08/A/9.png", "fix 2/A/2.png"] {
+      write_file("cut/batches/{file}", "better")
+    }
+
+    for file in ["1.png", "3.png", "02.png", "2.psd", "3.PNG/inside"] {
+      write_file("cut/batches/fix1/A/{file}", "better")
+    }
+
+    expect run_command("plan cut") == printed([
+      "Note: batches/2027.01.08/A/2.png is misnamed",
+      "Note: batches/fix 2/A/2.png is misnamed",
+      "Note: batches/fix1/A/1.png isn't approved",
+      "Note: batches/fix1/A/2.PNG is misnamed",
+      "Note: batches/fix1/A/3.png isn't approved",
+      "Up to date.",
+    ])
+  })
+}
+
 const stranded = "the last build is in .frames.old, so remove frames and build again"
 
 test "an empty frames folder doesn't cost the reports that a crash left aside" with scenarios {
