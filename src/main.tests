@@ -756,6 +756,43 @@ test "a retake that isn't approved, or is approved under the wrong name, is poin
   })
 }
 
+// Delivers a take of a drawing that the sheet uses. It has to get one note, on one line, which
+// calls it misnamed unless a line of approved.txt would swap it in.
+fn expect_note_on_take(batch: Str, ending: Str) {
+  expect run_command("build cut").exit_code == 0
+  path = "batches/{batch}/A/2.{ending}"
+  write_file("cut/{path}", "new")
+  shown = run_command("plan cut").stdout
+  (note, rest) = shown.cut('\n')
+  expect rest == "Up to date.\n"
+  expect not note.char_list().any(c => c.is_unsafe_to_print())
+
+  // The line is indented, so that a byte order mark in the name isn't taken for the file's.
+  write_file("cut/approved.txt", "{first_approvals} {batch} A 2\n")
+  can_be_approved = run_command("links cut").stdout.contains("-> {path}\n")
+  slip = if can_be_approved { "isn't approved" } else { "is misnamed" }
+  if batch.char_list().any(c => c.is_unsafe_to_print()) {
+    expect note.starts_with("Note: batches/") and note.ends_with("/A/2.{ending} {slip}")
+  } else {
+    expect note == "Note: {path} {slip}"
+  }
+}
+
+test "no take goes unmentioned, whatever its batch is called" (word: Text) with scenarios {
+  with_shot(() => {
+    // A disk allows neither of these characters in a name, nor a very long one.
+    name = word.first_bytes(40).replace("/", "").replace("\u{0}", "")
+    expect_note_on_take("{name}2", "png")
+  })
+}
+
+test "no take goes unmentioned for an odd character, or the case of its ending" with scenarios {
+  with_shot(() => {
+    mark = each("", "_", "リ", ".", " ", "\u{3000}", "#", "＃", "\\", "\n", "\u{1b}", "\u{2028}")
+    expect_note_on_take(each("fix{mark}2", "{mark}fix"), each("png", "PNG", "pNg"))
+  })
+}
+
 test "a batch that can't be listed doesn't stop a shot that doesn't need it" with scenarios {
   with_shot(() => {
     write_file("cut/batches/fix/A/2.png", "new")
