@@ -71,6 +71,8 @@ These are the program's own choices:
 - In the two text files, any of Unicode's line breaks ends a line, including a lone CR. A byte order
   mark at the start of any line is ignored.
 - A take that isn't approved, or an approval that no frame uses, gets a note and doesn't block.
+- A folder gets no `is misnamed` note, but a link does. In that note's path, a control character is
+  shown as an escape such as `\u{a}`. A blocked shot prints no notes.
 - A drawing that's sent again unchanged is relinked, but its frames aren't redone.
 - A blank is taken to be clear. So adding, removing or reordering layers redoes only the frames
   whose stack of drawings changes. Editing the blank picture redoes the frames that have a blank.

@@ -142,6 +142,12 @@ remove it to go back.
 and one that no frame uses, such as `not`, only gets a note. Put a remark in a comment, as in
 `fix A 2 # not 3`.
 
+**Notes on retakes.** For a take of a drawing that the sheet uses in that layer, `plan` and `build`
+print `Note: PATH isn't approved` if no line approves it. They print `Note: PATH is misnamed` if its
+batch's name isn't legal, as in `batches/fix 2/A/2.png`, or if its ending differs from the sheet's
+format in the case of ASCII letters, as in `2.PNG`. Neither blocks the shot. **Other slips get no
+note,** such as `02.png` for `2.png`, `2.psd`, or a misspelled layer.
+
 **After a crash** on a disk that can't swap folders, `frames` may be left as `.frames.old`. `plan`
 then prints `frames is missing, and a build will put it back`, and compares with the build in
 `.frames.old`. If nothing else differs, it ends with `Combine: nothing`. Don't make the folder again

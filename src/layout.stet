@@ -19,11 +19,14 @@ pub fn drawing_path(delivery: Delivery, format: Name) -> Text {
   "{batches_folder}/{delivery.batch}/{delivery.layer}/{delivery.drawing}.{format}"
 }
 
-// The reverse of `drawing_path`.
-pub fn delivery_at(path: Str, format: Name) -> Delivery? {
-  inner = try (try path.strip_prefix("{batches_folder}/")).strip_suffix(".{format}")
-  [batch, layer, drawing] = inner.split('/').list() else return none
-  Delivery { batch: try Name.of(batch), layer: try Name.of(layer), drawing: try Name.of(drawing) }
+// The parts of a path that's shaped like a drawing's. They needn't be names.
+pub data PathParts { batch: Str, layer: Str, drawing: Str, ending: Str }
+
+// Splits BATCH/LAYER/DRAWING.ENDING, which is a path in the batches folder.
+pub fn parts_of(path: Str) -> PathParts? {
+  [batch, layer, file] = path.split('/').list() else return none
+  (drawing, ending) = file.cut_last('.')
+  PathParts { batch, layer, drawing, ending: try ending }
 }
 
 // The name of a frame's link in the frames folder. `at` is 0 for frame 1.

@@ -34,3 +34,6 @@ pub fn Line.mistake(self, message: Str) -> Mistake { Mistake { line: @number, me
 pub fn Line.name(self, word: Str) -> Name {
   Name.of(word) else fail @mistake("'{word}' isn't a name: use letters, digits, _ and -")
 }
+
+// Whether a line can give this word as a name. A wide ＃ in it would start a comment.
+pub fn can_name(word: Str) -> Bool { names.is_name(word) and not word.contains("\u{ff03}") }

@@ -813,6 +813,14 @@ test "a batch's name can't send commands to the terminal" with scenarios {
   })
 }
 
+test "a line break in a misnamed take's path is shown as an escape" with scenarios {
+  with_shot(() => {
+    write_file("cut/batches/fix\n2/A/2.png", "new")
+    expect run_command("plan cut").stdout.lines()[0]
+      == `Note: batches/fix\u{a}2/A/2.png is misnamed`
+  })
+}
+
 // Batch `first` has drawings 1 to 3 of layer A, and batch `fix` has retakes of 2 and 3.
 fn deliver_two_retakes() {
   write_file("cut/sheet.txt", "frames 6\nlayer A\n1 for 2\n2 for 2\n3 for 2\n")

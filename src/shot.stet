@@ -93,7 +93,7 @@ pub fn Shot.notices(self, folder: io.Folder) -> List<Text> {
   }
 
   var unread = List<Text>()
-  entries = folder.walk(
+  delivered = folder.walk(
     layout.batches_folder,
     enter: below => below.count("/") < 2,
     on_failure: (_, error) => unread.push("Note: {error.unquoted()}"),
@@ -101,7 +101,6 @@ pub fn Shot.notices(self, folder: io.Folder) -> List<Text> {
     []
   }
 
-  delivered = entries.map(entry => "{layout.batches_folder}/{entry.name}")
   notices.all(@plan, @approvals, delivered) + unread
 }
 
