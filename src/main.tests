@@ -1240,6 +1240,36 @@ test "a misnamed retake gets a note, and blocks nothing" with scenarios {
   })
 }
 
+test "browsing the frames folder doesn't stop the work" with scenarios {
+  with_talking_shot(() => {
+    for file in ["desktop.ini", "A/._0001.png", "._.DS_Store"] {
+      write_file("cut/frames/{file}", "x")
+    }
+
+    expect run_command("plan cut") == printed(["Up to date."])
+    write_file("cut/batches/fix1/A/3.png", "better")
+    write_file("cut/approved.txt", "first BG sky\nfirst A 1..3\nfix1 A 3\n")
+    expect run_command("build cut") == printed([
+      "layer A, frames 20-24: batches/fix1/A/3.png replaces batches/first/A/3.png",
+      "Combine: frames 20-24",
+      "Made build 2.",
+    ])
+
+    swap_file = "cut/frames/.redo.txt.swp"
+    write_file(swap_file, "unsaved")
+    expect run_command("done cut 1 all")
+      == printed(["Recorded: frames 1-19", "Changed since build 1: frames 20-24"])
+    expect run_command("todo cut --copy") == printed([
+      "Build 2 ends at frame 24.",
+      "Combine: frame 20",
+      "Copy frame 20 to frames 21-24",
+    ])
+    expect run_command("build cut")
+      == refused(2, ["no build made these, so move them away first", "  {swap_file}"])
+    expect read_file(swap_file) == "unsaved"
+  })
+}
+
 const stranded = "the last build is in .frames.old, so remove frames and build again"
 
 test "an empty frames folder doesn't cost the reports that a crash left aside" with scenarios {
