@@ -1532,6 +1532,115 @@ test "todo never sees a report that's then taken back" with scenarios {
   })
 }
 
+// What each command says as a retake is built and reported.
+fn answers_through_a_retake() -> List<CommandResult> {
+  var answers = ["plan cut", "done cut 1 1-2", "todo cut"].map(command => run_command(command))
+  approve_retake()
+  for command in ["plan cut", "build cut", "done cut 2 4", "todo cut"] {
+    answers.push(run_command(command))
+  }
+
+  answers
+}
+
+test "litter changes no answer, wherever it is" with scenarios {
+  with_shot(() => {
+    expect run_command("build cut").exit_code == 0
+    expected = answers_through_a_retake()
+
+    for path in ["frames", "batches/fix"] { remove_from_shot(path) }
+    write_file("cut/approved.txt", first_approvals)
+    expect run_command("build cut").exit_code == 0
+    folder = each("frames", "frames/A", ".frames.new", ".frames.old/A", "batches", "batches/fix/A")
+    name = each(".DS_Store", "Thumbs.db", "desktop.ini", "._", "._2.png", "._.build.json")
+    write_file("cut/{folder}/{name}", "icons")
+    expect answers_through_a_retake() == expected
+  })
+}
+
+// A file browser that has the frames folder open follows it to .frames.new.
+test "litter that's left at any moment of a build doesn't stop it" with scenarios {
+  with_shot(() => {
+    write_file("cut/sheet.txt", "frames 1\nlayer A\n2 for 1")
+    expect run_command("build cut").exit_code == 0
+    approve_retake()
+
+    path = "cut/{each("frames", ".frames.new", ".frames.new/A")}/Thumbs.db"
+    last_operation = 200
+    operation = each(1..=last_operation)
+    (result, left) = sim.pause_at_file_operation(
+      operation,
+      1m,
+      () => run_command("build cut"),
+      _ => write_file(path, "icons"),
+    )
+
+    if operation == last_operation { expect left is none }  // So no moment was left out.
+    expect (result.exit_code, result.stderr) == (0, "")
+  })
+}
+
+type Stray = litter | hidden | other
+
+const strays: List<(Text, Stray)> = [
+  ("desktop.ini", :litter),
+  ("._notes", :litter),
+  (".redo.txt.swp", :hidden),
+  (".desktop.ini", :hidden),
+  (".._1.png", :hidden),
+  (".dropped", :hidden),
+  (".partial-tree-of-fix", :hidden),
+  ("desktop.ini.png", :other),
+  ("1._2.png", :other),
+  ("_.png", :other),
+]
+
+test "a stray stops just the commands that it should, and only litter is deleted" with scenarios {
+  with_shot(() => {
+    expect run_command("build cut").exit_code == 0
+    (name, as_file) = strays[each(0..strays.size)]
+    path = "{each("frames", "frames/A")}/{name}"
+    kind = each("file", "folder", "link")
+    main_host().run_function(() => {
+      cut = io.Folder.open_to_edit("cut")
+      match kind {
+        "file" => cut.save(path, "mine")
+        "folder" => cut.make_folders(path)
+        else => file_details.make_symlink_below(cut, path, "elsewhere")
+      }
+    })
+
+    stray: Stray = if kind == "file" { as_file } else { :other }
+    stopped = refused(2, ["no build made these, so move them away first", "  cut/{path}"])
+    for command in ["todo cut", "done cut 1 all"] {
+      result = run_command(command)
+      if stray is :other { expect result == stopped } else { expect result.exit_code == 0 }
+    }
+
+    approve_retake()
+    for command in ["plan cut", "build cut"] {
+      result = run_command(command)
+      if stray is :litter { expect result.exit_code == 0 } else { expect result == stopped }
+    }
+
+    expect shot_on_disk().any(((found, _)) => found == path) == (stray is not :litter)
+  })
+}
+
+test "todo and done go on as if a hidden file weren't there, whatever is set aside" with scenarios {
+  with_shot(() => {
+    write_file("cut/sheet.txt", "frames 1\nlayer A\n1 for 1")
+    write_file("cut/batches/first/A/1.png", "a1\n")
+    make_build_folder("frames", each(Condition.all.filter(condition => condition is not :absent)))
+    make_build_folder(".frames.old", each(Condition.all))
+    command = each("todo cut", "done cut 1 all")
+    expected = run_command(command)
+    write_file("cut/frames/.redo.txt.swp", "unsaved")
+    expect run_command(command) == expected
+    expect read_file("cut/frames/.redo.txt.swp") == "unsaved"
+  })
+}
+
 // A model of a studio, written from the spec. It has two layers, whose drawings are 1 and 2, and 0
 // stands for a blank.
 type Index = Int where 0 <= it <= 1
