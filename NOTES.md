@@ -1,7 +1,10 @@
 # Notes
 
 ## Open questions about the spec
-None.
+- **What should `todo` and `done` say if the last build is in .frames.old, and frames holds only a
+  hidden file such as .redo.txt.swp?** Someone's file is to be reported first, but these two are to
+  go on as if a hidden one weren't there. They do the latter, and say to remove frames. `plan` and
+  `build` name the file. All four exit with 2 and change nothing.
 
 ## Rules that must always hold
 1. Every layer has exactly the shot's frame count, including its blanks, and each frame shows what
@@ -27,6 +30,7 @@ None.
     or .frames.old holds one.
 16. However often `plan` and `todo` are run, `done` and `build` get their turn. `plan` and `todo`
     change nothing, and never answer from a half-made build or report.
+17. Litter changes no answer, and nobody's other files are ever deleted.
 
 ## Other rules
 The owner has settled these:
@@ -47,7 +51,9 @@ The owner has settled these:
   record.
 - `done` and `todo` fail wherever `plan` would, with its exit code, and say `build first` wherever
   else it wouldn't print `Up to date.` A failure prints nothing on standard output, and records
-  nothing.
+  nothing. But they ignore a stray file in frames whose name starts with a dot.
+- Litter is a file named .DS_Store, Thumbs.db or desktop.ini, or whose name starts with `._`. It
+  stops nothing, and a build may drop it from any folder of links.
 - A shot that was built before there were records has none, and its last build counts as having
   listed every frame.
 - Rule 10 takes a blank to be clear. If a frame loses its blank layer, the blank picture is edited
@@ -78,9 +84,10 @@ These are the program's own choices:
   whose stack of drawings changes. Editing the blank picture redoes the frames that have a blank.
 - When a shot gets shorter, the frames past its end are listed under `Discard`.
 - A link that was removed or pointed elsewhere is mended, and its frame is redone.
-- Anything in the frames folder that no build made stops `plan` and `build`, except for .DS_Store
-  and Thumbs.db, which are dropped wherever they are. So does a damaged frames/.build.json. With no
-  record in frames or .frames.old, the next build is a first one. A damaged one counts as a record.
+- Anything in the frames folder that no build made stops `plan` and `build`, except for litter. So
+  does a damaged frames/.build.json. A stray link or folder stops `todo` and `done` too, whatever
+  it's called.
+- With no record in frames or .frames.old, the next build is a first one. A damaged record counts.
 - A file that's saved among the links during a build may end up in .frames.new. The build then
   names it and exits with 2, though the new links are in place.
 - A build prints its changes before it makes them, and `Made build N.` once all is done. If it can't

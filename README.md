@@ -73,8 +73,8 @@ spaces. To go on with the shot above:
 - `--copy` is for shots with no camera move. Frames are alike if each layer has a blank in both, or
   drawings with the same contents. They're copied from the lowest that's right, or else the lowest.
   Combine first, and then make the copies in any order.
-- Both commands fail wherever `plan` would. If the shot isn't up to date, they exit with 2 and say
-  `build first`.
+- Both commands fail wherever `plan` would, except for a hidden file in the frames folder. If the
+  shot isn't up to date, they exit with 2 and say `build first`.
 - The records go if the frames folder is removed. A shot that was built before there were records
   has none, and only takes reports from its last build on. Earlier releases can't open a shot once
   this one has built it or taken a report.
@@ -148,6 +148,11 @@ batch's name isn't legal, as in `batches/fix 2/A/2.png`, or if its ending differ
 format in the case of ASCII letters, as in `2.PNG`. Neither blocks the shot. **Other slips get no
 note,** such as `02.png` for `2.png`, `2.psd`, or a misspelled layer.
 
+**Strays in the frames folder.** A file named .DS_Store, Thumbs.db or desktop.ini, or whose name
+starts with `._`, is litter. It stops nothing, and a build may drop it. Any other file whose name
+starts with a dot, such as Vim's .redo.txt.swp, stops `plan` and `build`, but not `todo` or `done`.
+Anything else that no build made stops all four. Only litter is ever deleted.
+
 **After a crash** on a disk that can't swap folders, `frames` may be left as `.frames.old`. `plan`
 then prints `frames is missing, and a build will put it back`, and compares with the build in
 `.frames.old`. If nothing else differs, it ends with `Combine: nothing`. Don't make the folder again
@@ -204,15 +209,16 @@ after a kill, a power cut, a failing disk or another build is only tested, by si
 disk that can't swap folders, it can also be missing until the next `build`. Proved: if `plan` finds
 it missing and .frames.old there, it says so, unless it fails.
 
-**Nobody's drawing is changed or deleted (7).** Proved: the program writes and deletes only in
+**Nobody's drawing is changed or deleted (7, 17).** Proved: the program writes and deletes only in
 .frames.new, and renames only frames, .frames.old, .frames.new and what's in that. It may also
 rename a new .build.json over the one in frames/. It deletes a folder only if it's empty. The only
-files that it deletes are .build.json, redo.txt, .DS_Store, Thumbs.db and those named like its own
-unfinished saves. Before it deletes an old link, it moves it to .frames.new/.dropped, and checks
-that it isn't a file. So don't save a drawing under any of those names.
+files that it deletes are .build.json, redo.txt, litter and those named like its own unfinished
+saves. Before it deletes an old link, it moves it to .frames.new/.dropped, and checks that it isn't
+a file. So don't save a drawing under any of those names.
 
-Only tested: that anything else in the frames folder stops a build before it starts, and that a file
-saved at any moment of a build is kept, whether in frames/ or in the old folder as it's cleared.
+Only tested: that anything else in the frames folder stops a build before it starts, that a file
+saved at any moment of a build is kept, whether in frames/ or in the old folder as it's cleared, and
+that litter changes no answer.
 
 **Comments (8).** That nothing in a comment is read is only tested, on generated lines.
 

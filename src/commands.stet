@@ -38,7 +38,7 @@ pub fn preview(path: Path) -> List<Text> {
   }
 
   folder = io.Folder.open_to_read(path)
-  built = peek(folder)
+  built = peek(folder, :refuse_hidden)
   current = shot.read(folder)
   (plan, notices) = (current.plan, current.notices(folder))
   if built.is_up_to_date(plan) { return notices + [up_to_date] }
@@ -95,7 +95,7 @@ pub fn build(path: Path) {
   frames.restore(folder)
   current = shot.read(folder)
   (plan, notices) = (current.plan, current.notices(folder))
-  built = frames.inspect(folder, frames.take_snapshot(folder))
+  built = frames.inspect(folder, frames.take_snapshot(folder), :refuse_hidden)
   frames.tidy(folder)
   if built.is_up_to_date(plan) { return output.print(notices + [up_to_date]) }
 
@@ -127,7 +127,7 @@ pub fn outstanding(path: Path, frame_words: [Text], may_copy: Bool) -> List<Text
   }
 
   folder = io.Folder.open_to_read(path)
-  built = peek(folder)
+  built = peek(folder, :ignore_hidden)
   last = current_build(built, current_plan(folder))
   report.outstanding(last, arguments.frames_or_all(frame_words, last.plan.frames), may_copy)
 }
@@ -173,7 +173,8 @@ pub fn done(path: Path, build_word: Str, frame_words: [Text]) {
   folder = io.Folder.open_to_edit(path)
   _lock = folder.lock()
   plan = current_plan(folder)
-  last = current_build(frames.inspect(folder, frames.take_snapshot(folder)), plan)
+  built = frames.inspect(folder, frames.take_snapshot(folder), :ignore_hidden)
+  last = current_build(built, plan)
   began = arguments.build_number(build_word, last.number)
   receipt = progress.record(last, began, arguments.frames(frame_words, last.plan.frames))
 
@@ -193,10 +194,10 @@ pub fn done(path: Path, build_word: Str, frame_words: [Text]) {
 
 // Looks at the last build without keeping `done` or `build` waiting. Call this before reading the
 // shot, since a plan from before that build would seem to undo it.
-fn peek(folder: io.Folder) -> Built {
+fn peek(folder: io.Folder, hidden: frames.HiddenFiles) -> Built {
   claim if succeeds { frames.was_found(result) }
 
-  frames.peek(folder) catch trouble {
+  frames.peek(folder, hidden) catch trouble {
     _ = current_plan(folder)  // A fault in the shot is reported first.
     fail trouble
   }

@@ -23,9 +23,6 @@ const aside_folder = ".frames.old"
 // Where an old link is checked before it's removed. Nobody saves under this name.
 const dropped_link = ".frames.new/.dropped"
 
-// File browsers leave these behind, and nobody will miss them.
-const litter: List<Text> = [".DS_Store", "Thumbs.db"]
-
 // There's a mark for each frame, unless the build was made before there were any.
 pub data Build { number: Int, plan: Plan, marks: List<Mark> = [] }
 Build is Json { is_saved = true }
@@ -61,6 +58,9 @@ pub data BadRecord { path: Text, reason: Text }
 // The only record is in .frames.old, and a frames folder that has none keeps it from being put
 // back.
 pub data Stranded {}
+
+// Whether a stray file whose name starts with a dot, such as an editor's swap file, is a stranger.
+pub type HiddenFiles = refuse_hidden | ignore_hidden
 
 // The last build's folder and its record, as they were at one moment. No command changes a link in
 // place, so the folder's links stay as they were for as long as it keeps its name.
@@ -121,7 +121,7 @@ fn was_replaced(shot: io.Folder, snapshot: Snapshot?) -> Bool {
 // Inspects the last build for a caller that doesn't hold the shot's lock. Shared locks that overlap
 // would keep `done` and `build` out forever, so this has one only while it takes a snapshot. If a
 // build then replaces the folder, it starts again.
-pub fn peek(shot: io.Folder) -> Built {
+pub fn peek(shot: io.Folder, hidden: HiddenFiles) -> Built {
   claim never uses files except [files.read, io.Folder.lock]
   claim if succeeds { was_found(result) }
 
@@ -130,7 +130,7 @@ pub fn peek(shot: io.Folder) -> Built {
     snapshot = take_snapshot(shot)
     _ = take lock
 
-    built = inspect(shot, snapshot) catch trouble {
+    built = inspect(shot, snapshot, hidden) catch trouble {
       if was_replaced(shot, snapshot) { continue }
       fail trouble
     }
@@ -154,7 +154,7 @@ pub spec fn was_found(built: Built) -> Bool {
     }
 }
 
-pub fn inspect(shot: io.Folder, snapshot: Snapshot?) -> Built {
+pub fn inspect(shot: io.Folder, snapshot: Snapshot?, hidden: HiddenFiles) -> Built {
   claim never uses files except [files.read]
 
   // The last build is the one in the record, and its links have been checked.
@@ -189,7 +189,7 @@ pub fn inspect(shot: io.Folder, snapshot: Snapshot?) -> Built {
   taken = snapshot else return Built { last: none }
   is_set_aside = taken.is_set_aside
   last = taken.build()
-  refuse_strangers(taken.folder, last)
+  refuse_strangers(taken.folder, last, hidden)
   if last is none and has_record(shot, aside_folder) { fail Stranded {} }
 
   build = last else return Built { last: none, is_set_aside }
@@ -241,7 +241,7 @@ fn Snapshot.build(self) -> Build? {
   build
 }
 
-fn refuse_strangers(folder: io.Folder, last: Build?) {
+fn refuse_strangers(folder: io.Folder, last: Build?, hidden: HiddenFiles) {
   var made = Map<Text, system.FileKind>()
   if last is some(build) {
     made[record_file] = :file
@@ -254,7 +254,8 @@ fn refuse_strangers(folder: io.Folder, last: Build?) {
 
   var paths = List<Text>()
   for entry in folder.walk(enter: name => made.get(name) == :folder) {
-    if made.get(entry.name) != entry.stat.kind and not is_litter(entry) {
+    is_ignored = is_litter(entry) or (hidden is :ignore_hidden and is_hidden_file(entry))
+    if made.get(entry.name) != entry.stat.kind and not is_ignored {
       paths.push(folder.name_of(entry.name))
     }
   }
@@ -262,9 +263,18 @@ fn refuse_strangers(folder: io.Folder, last: Build?) {
   if not paths.is_empty() { fail Strangers { paths } }
 }
 
+// File browsers leave these behind, and nobody will miss them.
 fn is_litter(entry: io.Entry) -> Bool {
-  entry.stat.kind is :file and litter.has(entry.name.split('/').list().last() else entry.name)
+  name = last_name(entry.name)
+  entry.stat.kind is :file
+    and (name is ".DS_Store" | "Thumbs.db" | "desktop.ini" or name.starts_with("._"))
 }
+
+fn is_hidden_file(entry: io.Entry) -> Bool {
+  entry.stat.kind is :file and last_name(entry.name).starts_with(".")
+}
+
+fn last_name(path: Str) -> Str { path.split('/').list().last() else path }
 
 fn broken_links(folder: io.Folder, plan: Plan) -> List<BrokenLink> {
   // A frame is left out only if each of its links was read, and leads to the right picture.
@@ -451,6 +461,17 @@ pub fn tidy(shot: io.Folder) {
 fn clear_staging(shot: io.Folder) {
   if not shot.exists(staging_folder) { return }
 
+  loop {
+    remove_leftovers(shot)
+    if shot.remove_folder_if_empty(staging_folder) { return }
+
+    // This names any file that has just been saved. Fresh litter only takes another pass.
+    remaining = list_leftovers(shot, staging_folder)
+    if not remaining.any(is_litter) { fail shot.error(staging_folder, :not_empty) }
+  }
+}
+
+fn remove_leftovers(shot: io.Folder) {
   // Backward, so that a folder comes after what's in it.
   for entry in reverse list_leftovers(shot, staging_folder) {
     path = "{staging_folder}/{entry.name}"
@@ -462,11 +483,6 @@ fn clear_staging(shot: io.Folder) {
       :file => shot.remove(path, durable: false)
       else => drop_link(shot, path)
     }
-  }
-
-  if not shot.remove_folder_if_empty(staging_folder) {
-    _ = list_leftovers(shot, staging_folder)  // This names any file that has just been saved.
-    fail shot.error(staging_folder, :not_empty)
   }
 }
 
@@ -525,7 +541,14 @@ fn may_be_work(entry: io.Entry) -> Bool {
 pub spec fn is_disposable(path: Str) -> Bool {
   opaque
 
+  // Someone's file may be under that name, after being taken for a link.
+  claim if result { path != ".dropped" }
+
   path is ".build.json" | "redo.txt"
     or (file_trees.is_unfinished(path) and not path.has('/'))
-    or (path.parts('/').last() is some(name) and (name == ".DS_Store" or name == "Thumbs.db"))
+    or (path.parts('/').last() is some(name)
+      and (name == ".DS_Store"
+        or name == "Thumbs.db"
+        or name == "desktop.ini"
+        or name.starts_with("._")))
 }
