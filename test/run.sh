@@ -74,6 +74,11 @@ wait
 expect_exit 0 "$PROGRAM" todo cut
 expect_text out 'Combine: nothing'
 
+# A report doesn't lock other users out.
+chmod 664 cut/frames/.build.json
+expect_exit 0 sh -c 'umask 077; "$PROGRAM" done cut 2 all'
+[ "$(ls -l cut/frames/.build.json | cut -c 1-10)" = -rw-rw-r-- ]
+
 # A link or a pipe in a batch isn't read as a drawing.
 rm cut/batches/first/A/1.png
 ln -s ../../../../stamp cut/batches/first/A/1.png
