@@ -153,6 +153,10 @@ starts with `._`, is litter. It stops nothing, and a build may drop it. Any othe
 starts with a dot, such as Vim's .redo.txt.swp, stops `plan` and `build`, but not `todo` or `done`.
 Anything else that no build made stops all four. Only litter is ever deleted.
 
+**Sharing a shot.** `done` leaves the mode of frames/.build.json as it was, whatever the umask. A
+build makes the whole frames folder anew, and follows its user's umask. So build under a umask such
+as 002 if others are to use the shot, since 077 locks them out.
+
 **After a crash** on a disk that can't swap folders, `frames` may be left as `.frames.old`. `plan`
 then prints `frames is missing, and a build will put it back`, and compares with the build in
 `.frames.old`. If nothing else differs, it ends with `Combine: nothing`. Don't make the folder again
@@ -248,7 +252,7 @@ Only tested:
 **Reports (12).** Proved: `done` leaves the last build's number and plan as they were, and prints
 only after it has saved. The rest is only tested, by simulation. After a kill, a power cut or a disk
 failure in `done` or `build`, a report is whole or absent, and earlier ones are kept. A `done` that
-fails records nothing, and two at once both count.
+fails records nothing, two at once both count, and the record keeps its mode.
 
 **The only copy of the records (15).** Proved: .frames.old is cleared away only if it has just been
 seen to have no record, or frames to have one. A shot is taken to have no last build only if neither

@@ -427,8 +427,12 @@ spec fn is_link_for(track: Track, at: Int, format: Name, link: Str, target: Str)
 // Replaces the record of the build that's in place, whole or not at all. The caller has to hold the
 // shot's lock, and to have called `tidy`.
 pub fn rewrite_record(shot: io.Folder, build: Build) {
-  claim before io.Folder.rename(_, from, _) {
-    last io.Folder.save(_, path, saved) returned _ and path == from and json.spells(saved, build)
+  // The new record is made with the permissions of the one that it replaces.
+  claim before io.Folder.rename(_, from, to) {
+    last io.Folder.stage(_, replaced, saved, at) returned _
+      and replaced == to
+      and at == from
+      and json.spells(saved, build)
   }
 
   claim if succeeds {
@@ -437,10 +441,22 @@ pub fn rewrite_record(shot: io.Folder, build: Build) {
 
   // A save that's cut short leaves a file behind, which would be a stranger in the frames folder.
   draft = "{staging_folder}/{record_file}"
+  record = "{frames_folder}/{record_file}"
   shot.make_folders(staging_folder, durable: false)
-  shot.save(draft, json.encode(build), durable: false)
-  shot.rename(draft, "{frames_folder}/{record_file}")
+  shot.remove(draft, durable: false)  // `tidy` leaves an old one, if someone's file is beside it.
+  shot.stage(record, json.encode(build), at: draft, durable: false)
+
+  // `stage` keeps the group, but may narrow the mode, as it does for a user outside that group.
+  mode = mode_of(shot, record)
+  if mode_of(shot, draft) != mode { file_details.set_metadata(shot, draft, mode) }
+
+  shot.rename(draft, record)
   _ = shot.remove_folder_if_empty(staging_folder, durable: false)
+}
+
+fn mode_of(shot: io.Folder, path: Str) -> Int {
+  details = file_details.metadata_in(shot, path) else fail shot.error(path, :missing)
+  details.mode & 0o7777  // These are all the bits that chmod sets.
 }
 
 // Clears up after a build, even one that was cut short, and makes sure that the frames folder will

@@ -38,6 +38,8 @@ claim never uses files except [
   io.Folder.sync_tree,
   io.Folder.make_folders,
   io.Folder.save,
+  io.Folder.stage,
+  file_details.set_metadata,
   file_details.make_symlink_below,
   io.Folder.rename,
   io.Folder.rename_new,
@@ -51,6 +53,8 @@ claim before io.Folder.make_folders(top, path) {
 }
 
 claim before io.Folder.save(top, path) { is_staged(top, path) }
+claim before io.Folder.stage(top, _, _, at, _, _, drafts) { is_staged(top, at) and drafts is none }
+claim before file_details.set_metadata<io.Folder>(top, path) { is_staged(top, path) }
 claim before file_details.make_symlink_below(top, link, _) { is_staged(top, link) }
 claim before io.Folder.swap(top, from, to) { is_built(top, from) and is_built(top, to) }
 

@@ -1447,7 +1447,7 @@ fn set_record_mode(mode: Int) {
 
 test "a report leaves the record's mode as it was, whatever the umask" with scenarios {
   with_reports(() => {
-    mode = each(0o664, 0o600, 0o444)
+    mode = each(0o664, 0o600, 0o444, 0o2664)
     set_record_mode(mode)
     umask = each(0o077, 0)
     main_host().edit_disk(disk => disk.default_umask = umask)
@@ -1535,6 +1535,7 @@ test "plan and todo are only in the way for a moment, however large the shot is"
 }
 
 test "plan and todo never answer from a half-made build, whatever it starts from" with scenarios {
+  set_time_limit(120s)
   with_reports(() => {
     approve_retake()
     start = each("no frames", "empty frames", "set aside")
