@@ -1476,6 +1476,18 @@ test "a report keeps the mode even if its user isn't in the record's group" with
   })
 }
 
+test "a report that fails on a full disk doesn't lock other users out" with scenarios {
+  with_reports(() => {
+    free_bytes = main_host().edit_disk(disk => replace(edit disk.free_bytes, 0))
+    expect run_command("done cut 2 3").exit_code == 2
+    main_host().edit_disk(disk => disk.free_bytes = free_bytes)
+
+    // This is how the folder that it left looks to another user, if its umask was 077.
+    main_host().run_function(() => file_details.chmod("cut/.frames.new", 0))
+    expect run_command(each("done cut 2 3", "build cut")).exit_code == 0
+  })
+}
+
 test "a build follows its user's umask" with scenarios {
   with_reports(() => {
     set_record_mode(0o664)
