@@ -113,5 +113,7 @@ These are the program's own choices:
   back. If the disk fails for that too, the whole report may stay.
 - The records are in frames/.build.json. `done` writes the new one in .frames.new, and first clears
   what a crashed build left. Someone's file there stops a build, but not a report.
+- .frames.new follows its maker's umask. If a crash leaves files there that others may not remove,
+  their `done` and `build` fail until its maker runs either again.
 - Build numbers start again when the frames folder is removed, so work from before then mustn't be
   reported.

@@ -475,7 +475,8 @@ pub fn tidy(shot: io.Folder) {
 // This may be the old frames folder. Someone may have saved a file in it since `inspect`, and a
 // program that has it open still can.
 fn clear_staging(shot: io.Folder) {
-  if not shot.exists(staging_folder) { return }
+  // An empty one can go without being listed, which another user's umask may not allow.
+  if not shot.exists(staging_folder) or shot.remove_folder_if_empty(staging_folder) { return }
 
   loop {
     remove_leftovers(shot)
