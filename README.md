@@ -73,8 +73,10 @@ spaces. To go on with the shot above:
 - `--copy` is for shots with no camera move. Frames are alike if each layer has a blank in both, or
   drawings with the same contents. They're copied from the lowest that's right, or else the lowest.
   Combine first, and then make the copies in any order.
-- Both commands fail wherever `plan` would, except for a hidden file in the frames folder. If the
-  shot isn't up to date, they exit with 2 and say `build first`.
+- Both commands fail wherever `plan` would, except that they ignore a stray file whose name starts
+  with a dot. If the shot isn't up to date, they exit with 2 and say `build first`.
+- `todo` and `plan` can be left running in a loop. They wait for a build or a report that's under
+  way, but only keep one waiting for the moment that it takes to fetch frames/.build.json.
 - The records go if the frames folder is removed. A shot that was built before there were records
   has none, and only takes reports from its last build on. Earlier releases can't open a shot once
   this one has built it or taken a report.
