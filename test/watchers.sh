@@ -30,5 +30,7 @@ for build in 1 2 3; do
   echo edited >> cut/batches/first/A/2.png
 done
 
-# No watcher saw a missing link, or anything else of a half-made build.
-! grep -Ev '^(Build [123] ends|Combine: |Up to date|layer A, |retake: .* so build first$)' seen
+# No watcher saw a missing link, or anything else of a half-made build. On a slow disk, one may
+# also say that it has waited 10 s for a build.
+grep -v '^waiting for the lock' seen > answers
+! grep -Ev '^(Build [123] ends|Combine: |Up to date|layer A, |retake: .* so build first$)' answers
