@@ -215,7 +215,7 @@ after a kill, a power cut, a failing disk or another build is only tested, by si
 disk that can't swap folders, it can also be missing until the next `build`. Proved: if `plan` finds
 it missing and .frames.old there, it says so, unless it fails.
 
-**Nobody's drawing is changed or deleted (7, 17).** Proved: the program writes and deletes only in
+**Nobody's drawing is changed or deleted (7).** Proved: the program writes and deletes only in
 .frames.new, and renames only frames, .frames.old, .frames.new and what's in that. It may also
 rename a new .build.json over the one in frames/. It deletes a folder only if it's empty. The only
 files that it deletes are .build.json, redo.txt, litter and those named like its own unfinished
@@ -228,7 +228,7 @@ that litter changes no answer.
 
 **Comments (8).** That nothing in a comment is read is only tested, on generated lines.
 
-**What's left to do (10, 11, 13, 14).** Proved:
+**What's left to do (10, 11, 13).** Proved:
 - `todo` and `done` go on only if the last build is the shot's present plan, with every link right.
 - A build keeps each frame's record, unless it discards the frame or mends one of its links. It
   marks as changed just the frames that it lists, and those that were alike to one of them.
@@ -256,11 +256,11 @@ only after it has saved. The rest is only tested, by simulation. After a kill, a
 failure in `done` or `build`, a report is whole or absent, and earlier ones are kept. A `done` that
 fails records nothing, two at once both count, and the record keeps its mode.
 
-**The only copy of the records (15).** Proved: .frames.old is cleared away only if it has just been
+**The only copy of the records (12).** Proved: .frames.old is cleared away only if it has just been
 seen to have no record, or frames to have one. A shot is taken to have no last build only if neither
 has a record. That removing an empty frames folder brings the reports back is only tested.
 
-**Taking turns (16).** Only tested: that `plan` and `todo` keep `done` and `build` waiting just
+**Taking turns (6).** Only tested: that `plan` and `todo` keep `done` and `build` waiting just
 while they fetch the record, and that they never see half of a build or a report.
 
 **Odd input.** Proved: nothing in a shot's files can make the program's own code overflow a number
