@@ -1,4 +1,5 @@
-// These tests run the real main on a simulated machine.
+// The helpers for tests that run the real main on a simulated machine. Those tests are in scenes/,
+// with a file for each subject.
 import codec
 import file_details
 import io
@@ -8,6 +9,8 @@ import server/scenarios {
   CommandResult, check_all_or_nothing, check_concurrent, main_host, read_file, remove_file,
   run_command, start_command, write_file,
 }
+
+// --- Shots to start from
 
 const timing = """
   frames 5
@@ -21,12 +24,15 @@ const timing = """
     blank for 1
   """
 
-const first_approvals = "first BG sky\nfirst A 1..2\n"
+pub const first_approvals = "first BG sky\nfirst A 1..2\n"
+
+pub const first_pictures = "mouth shut, mouth open, mouth shut, mouth open, clear"
+pub const retake_pictures = "mouth shut, mouth wide, mouth shut, mouth wide, clear"
 
 // Runs a test on a machine with one shot, in the folder `cut`.
-fn with_shot(scene: fn()) { with_shot_and_program(main, scene) }
+pub fn with_shot(scene: fn()) { with_shot_and_program(main, scene) }
 
-fn with_shot_and_program(program: concurrent fn() -> u8, scene: fn()) {
+pub fn with_shot_and_program(program: concurrent fn() -> u8, scene: fn()) {
   files: [(Str, [u8])] = [
     ("cut/sheet.txt", timing),
     ("cut/approved.txt", first_approvals),
@@ -39,10 +45,192 @@ fn with_shot_and_program(program: concurrent fn() -> u8, scene: fn()) {
   scenarios.run(program, autostart: false, files: files, scene)
 }
 
-fn printed(lines: [Str]) -> CommandResult { CommandResult { stdout: lines.join("\n") + "\n" } }
+// The program, with one more command. `compare` is `plan` without the line on a missing folder.
+pub fn main_with_compare() -> u8 {
+  [command, folder] = Env.args() else return main()
+  if command != "compare" { return main() }
 
-fn refused(exit_code: Int, lines: [Str]) -> CommandResult {
+  lines = commands.preview("{folder}") catch _ { return exit_trouble }
+  for line in lines {
+    if line != frames_missing { Console.print(line) }
+  }
+
+  0
+}
+
+// Builds the shot in README.md.
+pub fn with_talking_shot(scene: fn()) {
+  with_shot(() => {
+    mouth = "blank for 4\nrepeat 3 times\n1 for 2\n2 for 3\nend\n3 for 5\n"
+    write_file("cut/sheet.txt", "frames 24\nlayer BG\nsky for 24\nlayer A\n{mouth}")
+    write_file("cut/approved.txt", "first BG sky\nfirst A 1..3\n")
+    write_file("cut/batches/first/A/3.png", "smile")
+    expect run_command("build cut") == printed([
+      "layer BG, frames 1-24: add batches/first/BG/sky.png",
+      "layer A, frames 1-4: add blank.png",
+      "layer A, frames 5-6, 10-11, 15-16: add batches/first/A/1.png",
+      "layer A, frames 7-9, 12-14, 17-19: add batches/first/A/2.png",
+      "layer A, frames 20-24: add batches/first/A/3.png",
+      "Combine: frames 1-24",
+      "Made build 1.",
+    ])
+    scene()
+  })
+}
+
+// Makes build 2 of a shot of three frames. Only frame 2 has changed, and frames 1 and 2 are right.
+pub fn with_reports(scene: fn()) {
+  with_shot(() => {
+    can_swap = each(true, false)
+    main_host().edit_disk(disk => disk.supports_swaps = can_swap)
+    write_file("cut/approved.txt", "first A 1..2")
+    write_file("cut/sheet.txt", "frames 3\nlayer A\n1 for 3")
+    expect run_command("build cut").exit_code == 0
+    write_file("cut/sheet.txt", "frames 3\nlayer A\n1 for 1\n2 for 1\n1 for 1")
+    expect run_command("build cut").exit_code == 0
+    expect run_command("done cut 2 1-2").exit_code == 0
+    scene()
+  })
+}
+
+// --- Changing the shot
+
+pub fn approve_retake() {
+  write_file("cut/batches/fix/A/2.png", "mouth wide")
+  write_file("cut/approved.txt", "{first_approvals}fix A 2\n")
+}
+
+pub fn remove_from_shot(path: Str) {
+  main_host().run_function(() => io.Folder.open_to_edit("cut").remove_tree(path))
+}
+
+// As a crash leaves it, on a disk that can't swap folders.
+pub fn set_frames_aside() {
+  main_host().run_function(() => io.rename("cut/frames", "cut/.frames.old"))
+}
+
+// The record of a first build with one frame, whose picture holds "a1\n".
+pub fn record_of(batch: Str, layer: Str, drawing: Str) -> Text {
+  digest = "0111f7554519f7126c570c154b894f1fbcddf4faa126f6d644b974dab6c77411"
+  """
+    \{"number":1,"plan":\{"frames":1,"format":"png","tracks":[\{"name":"{layer}",
+    "cels":[\{"drawing":"{drawing}"}],
+    "takes":\{"{drawing}":\{"batch":"{batch}","digest":"{digest}"}}}]}}
+    """
+}
+
+pub type Condition = absent | empty | littered | whole | link_removed | link_redirected
+
+pub fn Condition.has_record(self) -> Bool { self is :whole | :link_removed | :link_redirected }
+
+// Makes a folder as the build of one frame left it, or as it was changed since.
+pub fn make_build_folder(name: Str, condition: Condition) {
+  if condition is :absent { return }
+
+  main_host().run_function(() => {
+    cut = io.Folder.open_to_edit("cut")
+    cut.make_folders(name)
+    if condition is :empty { return }
+    if condition is :littered { return cut.save("{name}/Thumbs.db", "icons") }
+
+    cut.save("{name}/.build.json", record_of("first", "A", "1"))
+    cut.make_folders("{name}/A")
+    if condition is :link_removed { return }
+
+    picture = if condition is :whole { "batches/first/A/1.png" } else { "blank.png" }
+    file_details.make_symlink_below(cut, "{name}/A/0001.png", "../../{picture}")
+  })
+}
+
+// --- What the commands answer
+
+pub fn printed(lines: [Str]) -> CommandResult { CommandResult { stdout: lines.join("\n") + "\n" } }
+
+pub fn refused(exit_code: Int, lines: [Str]) -> CommandResult {
   CommandResult { exit_code, stderr: "retake: {lines.join("\n")}\n" }
+}
+
+pub const frames_missing = "frames is missing, and a build will put it back"
+
+pub const build_first = "the shot isn't up to date, so build first"
+
+pub const stranded = "the last build is in .frames.old, so remove frames and build again"
+
+// The lines of `todo` after its first.
+pub fn still_to_do() -> Text {
+  result = run_command("todo cut")
+  expect result.exit_code == 0
+  result.stdout.lines()[1..].join("; ")
+}
+
+// Reads the numbers in a line such as "Combine: frames 1, 3-4".
+pub fn frames_listed(output: Str) -> List<Int> {
+  line = output.lines().first_where(line => line.starts_with("Combine: frame")) else return []
+  numbers_in(line.replace(",", "").words().list()[2..])
+}
+
+// The frames on the line that starts like this, which has the form "LEAD frames 1, 3-4".
+pub fn frames_after(lead: Str, output: Str) -> List<Int> {
+  line = output.lines().first_where(line => line.starts_with(lead)) else return []
+  numbers_in(line.trim_prefix(lead).replace(",", "").words().list()[1..])
+}
+
+fn numbers_in(words: [Str]) -> List<Int> {
+  words.flat_map(word => {
+    ends = word.split('-').map(end => end.to_int() else panic("not a frame"))
+    List.filled_by(ends[ends.size - 1] - ends[0] + 1, step => ends[0] + step)
+  })
+}
+
+// --- What's on the disk
+
+// What a compositor would see: the contents of each file in a layer's folder, through its link.
+pub fn pictures(layer: Str) -> Text {
+  main_host().run_function(() => {
+    names = io.list_names("cut/frames/{layer}")
+    paths = names.map(name => file_details.resolve_inside("cut", "frames/{layer}/{name}", :follow))
+    paths.map(path => io.read_text(path)).join(", ")
+  })
+}
+
+pub fn names_in_shot() -> Text {
+  main_host().run_function(() => io.list_names("cut").join(" "))
+}
+
+// Everything in the shot, with what each file or link holds.
+pub fn shot_on_disk() -> List<(Text, List<u8>)> {
+  main_host().run_function(() => {
+    cut = io.Folder.open_to_read("cut")
+    cut.walk(enter: _ => true).map(entry => {
+      held: List<u8> = match entry.stat.kind {
+        :file => cut.read(entry.name)
+        :link => file_details.link_target_in(cut, entry.name)
+        else => []
+      }
+
+      (entry.name, held)
+    })
+  })
+}
+
+// Every file in the shot, apart from the build's own two.
+pub fn files_in_shot() -> Map<Text, Text> {
+  main_host().run_function(() => {
+    cut = io.Folder.open_to_read("cut")
+    files = cut.walk(enter: _ => true).filter(entry => {
+      entry.stat.kind is :file and entry.name is not "frames/.build.json" | "frames/redo.txt"
+    })
+
+    Map.of(files, file => (file.name, cut.read_text(file.name)))
+  })
+}
+
+pub fn links_on_disk() -> List<(Text, List<u8>)> {
+  main_host().run_function(() => {
+    cut = io.Folder.open_to_read("cut")
+    links = cut.walk(enter: _ => true).filter(entry => entry.stat.kind is :link)
+    links.map(link => (link.name, file_details.link_target_in(cut, link.name)))
+  })
 }
 
 test "there's a link for every frame of every layer" with scenarios {
@@ -111,27 +299,6 @@ test "a mistake is reported with its file and line" with scenarios {
     expect run_command("").exit_code == 2
   })
 }
-
-// What a compositor would see: the contents of each file in a layer's folder, through its link.
-fn pictures(layer: Str) -> Text {
-  main_host().run_function(() => {
-    names = io.list_names("cut/frames/{layer}")
-    paths = names.map(name => file_details.resolve_inside("cut", "frames/{layer}/{name}", :follow))
-    paths.map(path => io.read_text(path)).join(", ")
-  })
-}
-
-fn names_in_shot() -> Text {
-  main_host().run_function(() => io.list_names("cut").join(" "))
-}
-
-fn approve_retake() {
-  write_file("cut/batches/fix/A/2.png", "mouth wide")
-  write_file("cut/approved.txt", "{first_approvals}fix A 2\n")
-}
-
-const first_pictures = "mouth shut, mouth open, mouth shut, mouth open, clear"
-const retake_pictures = "mouth shut, mouth wide, mouth shut, mouth wide, clear"
 
 test "a build links every frame, and the next swaps in a retake" with scenarios {
   with_shot(() => {
@@ -231,18 +398,6 @@ test "a file that was saved in the old folder during a build isn't cleared away"
     expect run_command("build cut")
       == refused(2, ["no build made these, so move them away first", "  {path}"])
     expect read_file(path) == "painted"
-  })
-}
-
-// Every file in the shot, apart from the build's own two.
-fn files_in_shot() -> Map<Text, Text> {
-  main_host().run_function(() => {
-    cut = io.Folder.open_to_read("cut")
-    files = cut.walk(enter: _ => true).filter(entry => {
-      entry.stat.kind is :file and entry.name is not "frames/.build.json" | "frames/redo.txt"
-    })
-
-    Map.of(files, file => (file.name, cut.read_text(file.name)))
   })
 }
 
@@ -510,21 +665,6 @@ test "whatever fails, a retake is swapped in whole or not at all" with scenarios
   })
 }
 
-const frames_missing = "frames is missing, and a build will put it back"
-
-// The program, with one more command. `compare` is `plan` without the line on a missing folder.
-fn main_with_compare() -> u8 {
-  [command, folder] = Env.args() else return main()
-  if command != "compare" { return main() }
-
-  lines = commands.preview("{folder}") catch _ { return exit_trouble }
-  for line in lines {
-    if line != frames_missing { Console.print(line) }
-  }
-
-  0
-}
-
 // Here a crash may leave the old build set aside, and it has to be whole there too.
 test "whatever fails on a disk that can't swap, a retake goes in whole or not at all"
     with scenarios {
@@ -535,11 +675,6 @@ test "whatever fails on a disk that can't swap, a retake goes in whole or not at
     expect run_command("compare cut") == run_command("plan cut")
     check_all_or_nothing("build cut", reads: ["compare cut"])
   })
-}
-
-// As a crash leaves it, on a disk that can't swap folders.
-fn set_frames_aside() {
-  main_host().run_function(() => io.rename("cut/frames", "cut/.frames.old"))
 }
 
 test "a plan says that the frames folder is missing, and leaves it to a build" with scenarios {
@@ -595,29 +730,6 @@ test "a missing frames folder doesn't hide frames to discard, a block or a mista
       == refused(1, ["the shot is blocked", "  layer A, frame 1: drawing 1 isn't approved"])
     write_file("cut/sheet.txt", "frames 1")
     expect run_command("plan cut") == refused(2, ["cut/sheet.txt: the sheet has no layers"])
-  })
-}
-
-type Condition = absent | empty | littered | whole | link_removed | link_redirected
-
-fn Condition.has_record(self) -> Bool { self is :whole | :link_removed | :link_redirected }
-
-// Makes a folder as the build of one frame left it, or as it was changed since.
-fn make_build_folder(name: Str, condition: Condition) {
-  if condition is :absent { return }
-
-  main_host().run_function(() => {
-    cut = io.Folder.open_to_edit("cut")
-    cut.make_folders(name)
-    if condition is :empty { return }
-    if condition is :littered { return cut.save("{name}/Thumbs.db", "icons") }
-
-    cut.save("{name}/.build.json", record_of("first", "A", "1"))
-    cut.make_folders("{name}/A")
-    if condition is :link_removed { return }
-
-    picture = if condition is :whole { "batches/first/A/1.png" } else { "blank.png" }
-    file_details.make_symlink_below(cut, "{name}/A/0001.png", "../../{picture}")
   })
 }
 
@@ -894,16 +1006,6 @@ test "what follows a wide ＃ can't approve a drawing or finish a line" with sce
   })
 }
 
-// The record of a first build with one frame, whose picture holds "a1\n".
-fn record_of(batch: Str, layer: Str, drawing: Str) -> Text {
-  digest = "0111f7554519f7126c570c154b894f1fbcddf4faa126f6d644b974dab6c77411"
-  """
-    \{"number":1,"plan":\{"frames":1,"format":"png","tracks":[\{"name":"{layer}",
-    "cels":[\{"drawing":"{drawing}"}],
-    "takes":\{"{drawing}":\{"batch":"{batch}","digest":"{digest}"}}}]}}
-    """
-}
-
 test "a shot that was built with a wide ＃ in a name opens once that's renamed" with scenarios {
   with_shot(() => {
     (batch, layer, drawing) = each(("fix＃1", "A", "1"), ("fix1", "A＃", "1"), ("fix1", "A", "＃1"))
@@ -938,8 +1040,6 @@ test "a shot that was built with a wide ＃ in a name opens once that's renamed"
   })
 }
 
-const build_first = "the shot isn't up to date, so build first"
-
 test "todo lists every frame of a new build, with no notes, and changes nothing" with scenarios {
   with_shot(() => {
     write_file("cut/batches/fix/A/2.png", "not approved")
@@ -948,26 +1048,6 @@ test "todo lists every frame of a new build, with no notes, and changes nothing"
     expect run_command("todo cut") == printed(["Build 1 ends at frame 5.", "Combine: frames 1-5"])
     expect shot_on_disk() == before
   })
-}
-
-// Everything in the shot, with what each file or link holds.
-fn shot_on_disk() -> List<(Text, List<u8>)> {
-  main_host().run_function(() => {
-    cut = io.Folder.open_to_read("cut")
-    cut.walk(enter: _ => true).map(entry => {
-      held: List<u8> = match entry.stat.kind {
-        :file => cut.read(entry.name)
-        :link => file_details.link_target_in(cut, entry.name)
-        else => []
-      }
-
-      (entry.name, held)
-    })
-  })
-}
-
-fn remove_from_shot(path: Str) {
-  main_host().run_function(() => io.Folder.open_to_edit("cut").remove_tree(path))
 }
 
 type Drift = frames_removed | set_aside | link_removed | retake | sent_again | edited
@@ -1014,13 +1094,6 @@ test "todo and done fail wherever plan does, in the same way" with scenarios {
     expect run_command("todo cut 3-2") == plan
     expect shot_on_disk() == before
   })
-}
-
-// The lines of `todo` after its first.
-fn still_to_do() -> Text {
-  result = run_command("todo cut")
-  expect result.exit_code == 0
-  result.stdout.lines()[1..].join("; ")
 }
 
 test "done takes frames off the list, and changes nothing but the record" with scenarios {
@@ -1150,26 +1223,6 @@ test "reports outlast a retake that's withdrawn, and holds can be copied" with s
   })
 }
 
-// Builds the shot in README.md.
-fn with_talking_shot(scene: fn()) {
-  with_shot(() => {
-    mouth = "blank for 4\nrepeat 3 times\n1 for 2\n2 for 3\nend\n3 for 5\n"
-    write_file("cut/sheet.txt", "frames 24\nlayer BG\nsky for 24\nlayer A\n{mouth}")
-    write_file("cut/approved.txt", "first BG sky\nfirst A 1..3\n")
-    write_file("cut/batches/first/A/3.png", "smile")
-    expect run_command("build cut") == printed([
-      "layer BG, frames 1-24: add batches/first/BG/sky.png",
-      "layer A, frames 1-4: add blank.png",
-      "layer A, frames 5-6, 10-11, 15-16: add batches/first/A/1.png",
-      "layer A, frames 7-9, 12-14, 17-19: add batches/first/A/2.png",
-      "layer A, frames 20-24: add batches/first/A/3.png",
-      "Combine: frames 1-24",
-      "Made build 1.",
-    ])
-    scene()
-  })
-}
-
 test "todo is cut down to FRAMES" with scenarios {
   with_talking_shot(() => {
     heading = "Build 1 ends at frame 24."
@@ -1270,8 +1323,6 @@ test "browsing the frames folder doesn't stop the work" with scenarios {
   })
 }
 
-const stranded = "the last build is in .frames.old, so remove frames and build again"
-
 test "an empty frames folder doesn't cost the reports that a crash left aside" with scenarios {
   with_talking_shot(() => {
     write_file("cut/batches/fix1/A/2.png", "better")
@@ -1312,21 +1363,6 @@ test "a fault in the shot, and then someone's file, is reported before a strande
     remove_file("cut/blank.png")
     expect run_command(command)
       == refused(1, ["the shot is blocked", "  layer A, frame 5: blank.png is missing or empty"])
-  })
-}
-
-// Makes build 2 of a shot of three frames. Only frame 2 has changed, and frames 1 and 2 are right.
-fn with_reports(scene: fn()) {
-  with_shot(() => {
-    can_swap = each(true, false)
-    main_host().edit_disk(disk => disk.supports_swaps = can_swap)
-    write_file("cut/approved.txt", "first A 1..2")
-    write_file("cut/sheet.txt", "frames 3\nlayer A\n1 for 3")
-    expect run_command("build cut").exit_code == 0
-    write_file("cut/sheet.txt", "frames 3\nlayer A\n1 for 1\n2 for 1\n1 for 1")
-    expect run_command("build cut").exit_code == 0
-    expect run_command("done cut 2 1-2").exit_code == 0
-    scene()
   })
 }
 
@@ -1700,384 +1736,5 @@ test "todo and done go on as if a hidden file weren't there, whatever is set asi
     write_file("cut/frames/.redo.txt.swp", "unsaved")
     expect run_command(command) == expected
     expect read_file("cut/frames/.redo.txt.swp") == "unsaved"
-  })
-}
-
-// A model of a studio, written from the spec. It has two layers, whose drawings are 1 and 2, and 0
-// stands for a blank.
-type Index = Int where 0 <= it <= 1
-type Drawing = Int where 1 <= it <= 2
-type Exposure = Int where 0 <= it <= 2
-type Batch = first | fix
-type Paint = red | blue
-
-type Event =
-  | deliver(Batch, Index, Drawing, Paint)
-  | lose(Batch, Index, Drawing)
-  | approve(Batch, Index, Drawing)
-  | retime(Frames)
-  | restack
-  | edit_blank
-
-type Frames = List<(Exposure, Exposure)> where 1 <= it.size <= 4
-type Events = List<Event> where it.size <= 8
-
-data Studio {
-  frames: List<(Exposure, Exposure)> = [(1, 0), (2, 1), (1, 2)],
-  order: List<Index> = [0, 1],
-  approved: Map<(Int, Int), Batch> = Map(),
-  approval_lines: Text = "",
-  files: Map<Text, Text> = Map(),
-  blank: Text = "clear",
-}
-
-fn file_of(batch: Batch, layer: Int, drawing: Int) -> Text {
-  "cut/batches/{batch.name}/L{layer}/{drawing}.png"
-}
-
-fn Studio.exposures(self, layer: Int) -> List<Int> {
-  @frames.map(frame => if layer == 0 { Int(frame.0) } else { Int(frame.1) })
-}
-
-// Applies an event to the model and to the disk.
-fn Studio.apply(edit self, event: Event) {
-  match event {
-    :deliver(batch, layer, drawing, paint) => {
-      @files[file_of(batch, layer, drawing)] = paint.name
-      write_file(file_of(batch, layer, drawing), paint.name)
-    }
-    :lose(batch, layer, drawing) => if @files.swap_remove(file_of(batch, layer, drawing))
-        is not none {
-      remove_file(file_of(batch, layer, drawing))
-    }
-    :approve(batch, layer, drawing) => {
-      @approved[(layer, drawing)] = batch
-      @approval_lines.add("{batch.name} L{layer} {drawing}\n")
-    }
-    :retime(frames) => @frames = frames
-    :restack => @order.reverse()
-    :edit_blank => {
-      @blank.add("+")
-      write_file("cut/blank.png", @blank)
-    }
-  }
-
-  var text = "frames {@frames.size}\n"
-  for layer in @order {
-    text.add("layer L{layer}\n")
-    for shown in @exposures(layer) {
-      text.add(if shown == 0 { "blank for 1\n" } else { "{shown} for 1\n" })
-    }
-  }
-
-  write_file("cut/sheet.txt", text)
-  write_file("cut/approved.txt", @approval_lines)
-}
-
-// What each layer should show in each frame, or none if a drawing is missing.
-fn Studio.wanted(self) -> Map<Int, List<Text>>? {
-  var layers = Map<Int, List<Text>>()
-  for layer in @order {
-    for shown in @exposures(layer) {
-      paint = if shown == 0 {
-        @blank
-      } else {
-        try @files.get(file_of(try @approved.get((layer, shown)), layer, shown))
-      }
-
-      layers.get_or_insert(layer, []).push(paint)
-    }
-  }
-
-  layers
-}
-
-// A blank's place in the stack makes no difference, but what's in its picture does.
-fn combine(layers: Map<Int, List<Text>>, at: Int) -> Text {
-  var drawings = "", blanks = ""
-  for layer, paints in layers {
-    paint = paints[at]
-    if paint.starts_with("clear") { blanks.add(paint) } else { drawings.add("{layer}{paint}") }
-  }
-
-  drawings + blanks
-}
-
-fn links_on_disk() -> List<(Text, List<u8>)> {
-  main_host().run_function(() => {
-    cut = io.Folder.open_to_read("cut")
-    links = cut.walk(enter: _ => true).filter(entry => entry.stat.kind is :link)
-    links.map(link => (link.name, file_details.link_target_in(cut, link.name)))
-  })
-}
-
-// Reads the numbers in a line such as "Combine: frames 1, 3-4".
-fn frames_listed(output: Str) -> List<Int> {
-  line = output.lines().first_where(line => line.starts_with("Combine: frame")) else return []
-  numbers_in(line.replace(",", "").words().list()[2..])
-}
-
-fn numbers_in(words: [Str]) -> List<Int> {
-  words.flat_map(word => {
-    ends = word.split('-').map(end => end.to_int() else panic("not a frame"))
-    List.filled_by(ends[ends.size - 1] - ends[0] + 1, step => ends[0] + step)
-  })
-}
-
-fn stocked_studio() -> Studio {
-  var studio = Studio {}
-  for layer in 0..2 {
-    for drawing in 1..=2 {
-      studio.apply(:deliver(:first, layer, drawing, :red))
-      studio.apply(:deliver(:fix, layer, drawing, :blue))
-      studio.apply(:approve(:first, layer, drawing))
-    }
-  }
-
-  studio
-}
-
-test "a build after each event agrees with a model that combines every frame" (events: Events)
-    with scenarios {
-  with_shot(() => {
-    var studio = stocked_studio(), film = List<Text>()
-    for event in [Event.restack] + events {
-      studio.apply(event)
-      (links_before, files_before) = (links_on_disk(), files_in_shot())
-      result = run_command("build cut")
-      expect files_in_shot() == files_before
-      if studio.wanted() is some(layers) {
-        next = List.filled_by(studio.frames.size, at => combine(layers, at))
-        numbers = List.filled_by(next.size, at => at + 1)
-        expect result.exit_code == 0
-        expect frames_listed(result.stdout) == numbers.filter(n => film.get(n - 1) != next[n - 1])
-        for layer, paints in layers { expect pictures("L{layer}") == paints.join(", ") }
-        film = next
-      } else {
-        expect result.exit_code == 1
-        expect links_on_disk() == links_before
-      }
-    }
-  })
-}
-
-// A model of the compositor's desk, written from the ticket. It remembers every build in full, and
-// has the combined pictures, which the program never sees.
-data Version { pictures: List<Text>, listed: List<Int> }
-type Job = combine(Int) | duplicate(Int, Int)
-
-data Desk {
-  builds: List<Version> = [],
-  records: Map<Int, Int> = Map(),  // the build that each frame matches
-  film: Map<Int, Text> = Map(),
-  began: Int = 1,
-  jobs: List<Job> = [],
-  unreported: List<Int> = [],
-}
-
-fn Desk.picture(self, build: Int, frame: Int) -> Text? {
-  @builds[build - 1].pictures.get(frame - 1)
-}
-
-fn Desk.wanted(self, frame: Int) -> Text? { @picture(@builds.size, frame) }
-
-fn Desk.frames(self) -> List<Int> {
-  List.filled_by(@builds[@builds.size - 1].pictures.size, at => at + 1)
-}
-
-fn Desk.is_right(self, frame: Int) -> Bool {
-  @records.get(frame) is some(build) and @picture(build, frame) == @wanted(frame)
-}
-
-fn Desk.build(edit self, studio: Studio, mended: Int? = none) {
-  result = run_command("build cut")
-  expect result.exit_code == 0
-  if result.stdout.ends_with("Up to date.\n") { return }
-
-  layers = studio.wanted() else panic("no drawing is ever lost")
-  now = List.filled_by(studio.frames.size, at => combine(layers, at))
-  was = @builds.last()?.pictures else []
-  numbers = List.filled_by(max(was.size, now.size), at => at + 1)
-  listed = numbers.filter(frame => frame == mended or was.get(frame - 1) != now.get(frame - 1))
-  @records.retain((frame, _) => frame != mended and frame <= now.size)
-  @builds.push(Version { pictures: now, listed })
-}
-
-fn Desk.has_changed_since(self, began: Int, frame: Int) -> Bool {
-  for build in began + 1..=@builds.size {
-    for other in @builds[build - 1].listed {
-      before = @picture(build - 1, frame)
-      if other == frame or (before is not none and before == @picture(build - 1, other)) {
-        return true
-      }
-    }
-  }
-
-  false
-}
-
-// The frames on the line that starts like this, which has the form "LEAD frames 1, 3-4".
-fn frames_after(lead: Str, output: Str) -> List<Int> {
-  line = output.lines().first_where(line => line.starts_with(lead)) else return []
-  numbers_in(line.trim_prefix(lead).replace(",", "").words().list()[1..])
-}
-
-// Reports the work so far, apart from frames that the shot no longer has.
-fn Desk.report(edit self) {
-  reported = @frames().filter(frame => @unreported.has(frame))
-  @unreported.clear()
-  if reported.is_empty() { return }
-
-  result = run_command("done cut {@began} {reported.map(frame => "{frame}").join(",")}")
-  changed = reported.filter(frame => @has_changed_since(@began, frame))
-  expect result.exit_code == 0
-  expect frames_after("Recorded: ", result.stdout) == reported.filter(n => not changed.has(n))
-  expect frames_after("Changed since build {@began}: ", result.stdout) == changed
-  for frame in reported {
-    if changed.has(frame) {
-      _ = @records.swap_remove(frame)
-    } else {
-      @records[frame] = @builds.size
-    }
-  }
-}
-
-// This is the whole shot's source, unless that isn't right and nobody would be told to combine it.
-fn Desk.source(self, frame: Int, asked: [Int]) -> Int {
-  alike = @frames().filter(other => @wanted(other) == @wanted(frame))
-  usual = alike.first_where(other => @is_right(other)) else alike[0]
-  if @is_right(usual) or asked.has(usual) { usual } else { alike.filter(n => asked.has(n))[0] }
-}
-
-// Reports the work so far, and begins on what `todo` then says, with the copies in reverse. An
-// empty `stretch` gives it no FRAMES.
-fn Desk.begin(edit self, may_copy: Bool, stretch: [Int] = []) {
-  @report()
-  words = stretch.map(frame => " {frame}").join("")
-  shown = run_command("todo cut{words}{if may_copy { " --copy" } else { "" }}").stdout
-  expect shown.starts_with("Build {@builds.size} ends at frame {@frames().size}.\n")
-
-  asked = @frames().filter(frame => stretch.is_empty() or stretch.has(frame))
-  wrong = asked.filter(frame => not @is_right(frame))
-  to_combine = frames_after("Combine: ", shown)
-  expect to_combine == wrong.filter(frame => not may_copy or @source(frame, asked) == frame)
-
-  var copies = List<Job>()
-  for source in @frames() {
-    targets = frames_after("Copy frame {source} to ", shown)
-    expect targets == wrong.filter(n => may_copy and n != source and @source(n, asked) == source)
-    for target in targets { copies.push(:duplicate(source, target)) }
-  }
-
-  @began = @builds.size
-  @jobs = to_combine.map(frame => Job.combine(frame)) + copies.reversed()
-}
-
-// Does the next job, with whatever the links lead to by now.
-fn Desk.work(edit self) {
-  if @jobs.is_empty() { return }
-
-  (frame, picture) = match @jobs.remove(0) {
-    :combine(frame) => (frame, @wanted(frame))
-    :duplicate(source, target) => (target, @film.get(source))
-  }
-
-  @film[frame] = picture else "nothing"
-  @unreported.push(frame)
-}
-
-// Does all that `todo` says about these frames, which has to make them right and touch no other.
-fn Desk.finish_stretch(edit self, may_copy: Bool, places: [Place]) {
-  stretch = @frames().filter(frame => places.any(place => place == frame))
-  if stretch.is_empty() { return }
-
-  @begin(may_copy, stretch)
-  while not @jobs.is_empty() { @work() }
-  for frame in stretch { expect @film.get(frame) == @wanted(frame) }
-  expect @unreported.all(frame => stretch.has(frame))
-}
-
-type Place = Int where 1 <= it <= 4
-
-type Move =
-  | approve(Batch, Index, Drawing)
-  | retime(Frames)
-  | restack
-  | edit_blank
-  | break_link(Place)
-  | begin(Bool)
-  | finish_stretch(Bool, Place, Place, Place)
-  | work(Place)         // this many jobs
-  | late(Place, Place)  // a frame comes in that was combined this many builds ago
-
-type Moves = List<Move> where it.size <= 16
-
-fn Desk.change(edit self, edit studio: Studio, event: Event) {
-  studio.apply(event)
-  @build(studio)
-}
-
-test "done and todo agree with a model, and doing what todo says makes the film right" (
-  may_copy: Bool,
-  moves: Moves,
-) with scenarios {
-  with_shot(() => {
-    var studio = stocked_studio(), desk = Desk {}
-    desk.change(edit studio, :retime([(1, 0), (2, 1), (1, 0), (1, 2)]))
-    desk.begin(may_copy)
-    for move in moves {
-      match move {
-        :approve(batch, layer, drawing) => desk.change(edit studio, :approve(batch, layer, drawing))
-        :retime(frames) => desk.change(edit studio, :retime(frames))
-        :restack => desk.change(edit studio, :restack)
-        :edit_blank => desk.change(edit studio, :edit_blank)
-        :break_link(frame) => if desk.frames().has(frame) {
-          remove_from_shot("frames/L0/000{frame}.png")
-          if desk.jobs.first() == :combine(frame) {
-            desk.work()
-            desk.film[frame] = "a layer is missing"
-          }
-
-          desk.build(studio, mended: frame)
-        }
-        :begin(copies) => desk.begin(copies)
-        :finish_stretch(copies, one, two, three) => desk.finish_stretch(copies, [one, two, three])
-        :work(count) => for _ in 0..count { desk.work() }
-        :late(frame, age) => if age < desk.builds.size {
-          desk.report()
-          desk.began = desk.builds.size - age
-          desk.film[frame] = desk.picture(desk.began, frame) else "nothing"
-          desk.unreported.push(frame)
-          desk.begin(may_copy)
-        }
-      }
-    }
-
-    desk.begin(may_copy)
-    while not desk.jobs.is_empty() { desk.work() }
-    for frame in desk.frames() { expect desk.film.get(frame) == desk.wanted(frame) }
-
-    desk.begin(may_copy)
-    expect desk.jobs.is_empty()
-  })
-}
-
-// Random moves seldom leave a source both wrong and outside the stretch, so this tries each way.
-test "with any one frame done or none, what todo says of any stretch makes it right"
-    with scenarios {
-  with_shot(() => {
-    var studio = stocked_studio(), desk = Desk {}
-    desk.change(edit studio, :retime([(1, 0), (2, 1), (1, 0), (1, 0)]))
-    if each(true, false) {
-      desk.jobs.push(:combine(each(1..=4)))
-      desk.work()
-    }
-
-    var places = List<Place>()
-    for place in 1..=4 {
-      if each(true, false) { places.push(place) }
-    }
-
-    desk.finish_stretch(true, places)
   })
 }
