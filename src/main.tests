@@ -1,9 +1,7 @@
 // The helpers for tests that run the real main on a simulated machine. Those tests are in scenes/,
 // with a file for each subject.
-import codec
 import file_details
 import io
-import sha256
 import sim
 import server/scenarios {
   CommandResult, check_all_or_nothing, check_concurrent, main_host, read_file, remove_file,
@@ -233,129 +231,6 @@ pub fn links_on_disk() -> List<(Text, List<u8>)> {
   })
 }
 
-test "there's a link for every frame of every layer" with scenarios {
-  with_shot(() => {
-    expect run_command("links cut") == printed([
-      "frames/BG/0001.png -> batches/first/BG/sky.png",
-      "frames/BG/0002.png -> batches/first/BG/sky.png",
-      "frames/BG/0003.png -> batches/first/BG/sky.png",
-      "frames/BG/0004.png -> batches/first/BG/sky.png",
-      "frames/BG/0005.png -> batches/first/BG/sky.png",
-      "frames/A/0001.png -> batches/first/A/1.png",
-      "frames/A/0002.png -> batches/first/A/2.png",
-      "frames/A/0003.png -> batches/first/A/1.png",
-      "frames/A/0004.png -> batches/first/A/2.png",
-      "frames/A/0005.png -> blank.png",
-    ])
-  })
-}
-
-test "a picture that's missing, empty or not approved blocks the shot" with scenarios {
-  with_shot(() => {
-    write_file("cut/approved.txt", "first A 1..2\nfix A 2")
-    write_file("cut/batches/first/A/1.png", "")
-    remove_file("cut/blank.png")
-    expect run_command("links cut") == refused(1, [
-      "the shot is blocked",
-      "  layer BG, frames 1-5: drawing sky isn't approved",
-      "  layer A, frames 1, 3: batches/first/A/1.png is missing or empty",
-      "  layer A, frames 2, 4: batches/fix/A/2.png is missing or empty",
-      "  layer A, frame 5: blank.png is missing or empty",
-    ])
-  })
-}
-
-test "a folder in a picture's place is an error, but only if the sheet uses it" with scenarios {
-  with_shot(() => {
-    path = each("cut/blank.png", "cut/batches/first/A/2.png")
-    remove_file(path)
-    write_file("{path}/inside", "ink")
-    result = run_command("build cut")
-    expect result.exit_code == 2 and result.stderr.starts_with("retake: {path}: ")
-
-    write_file("cut/sheet.txt", "frames 1\nlayer A\n1 for 1")
-    expect run_command("build cut").exit_code == 0
-  })
-}
-
-test "a shot of blanks needs no batches" with scenarios {
-  with_shot(() => {
-    main_host().run_function(() => io.remove_tree("cut/batches"))
-    write_file("cut/sheet.txt", "frames 2\nlayer A\nblank for 2")
-    write_file("cut/approved.txt", "")
-    expect run_command("build cut")
-      == printed(["layer A, frames 1-2: add blank.png", "Combine: frames 1-2", "Made build 1."])
-  })
-}
-
-test "a mistake is reported with its file and line" with scenarios {
-  with_shot(() => {
-    write_file("cut/approved.txt", "\nfirst A")
-    expect run_command("links cut")
-      == refused(2, ["cut/approved.txt:2: expected 'BATCH LAYER DRAWING...'"])
-    write_file("cut/sheet.txt", "frames 5")
-    expect run_command("links cut") == refused(2, ["cut/sheet.txt: the sheet has no layers"])
-    expect run_command("links other") == refused(2, ["other: no such file or folder"])
-    expect run_command("").exit_code == 2
-  })
-}
-
-test "a build links every frame, and the next swaps in a retake" with scenarios {
-  with_shot(() => {
-    can_swap = each(true, false)
-    main_host().edit_disk(disk => disk.supports_swaps = can_swap)
-    expect run_command("build cut").exit_code == 0
-    expect pictures("A") == first_pictures
-    expect run_command("build cut") == printed(["Up to date."])
-
-    approve_retake()
-    expect run_command("build cut").exit_code == 0
-    expect pictures("A") == retake_pictures
-    expect pictures("BG") == "sky, sky, sky, sky, sky"
-    expect read_file("cut/batches/first/A/2.png") == "mouth open"
-    expect names_in_shot() == "approved.txt batches blank.png frames sheet.txt"
-  })
-}
-
-fn names_in_layer(layer: Str) -> Text {
-  main_host().run_function(() => io.list_names("cut/frames/{layer}").join(" "))
-}
-
-test "the sheet's format names every link and picture, and can change" with scenarios {
-  with_shot(() => {
-    expect run_command("build cut").exit_code == 0
-    write_file("cut/sheet.txt", "format tga\nframes 2\nlayer A\n1 for 1\nblank for 1")
-    write_file("cut/approved.txt", "first A 1")
-    expect run_command("build cut") == refused(1, [
-      "the shot is blocked",
-      "  layer A, frame 1: batches/first/A/1.tga is missing or empty",
-      "  layer A, frame 2: blank.tga is missing or empty",
-    ])
-
-    write_file("cut/batches/first/A/1.tga", "shut in tga")
-    write_file("cut/blank.tga", "clear in tga")
-    expect run_command("links cut")
-      == printed(["frames/A/0001.tga -> batches/first/A/1.tga", "frames/A/0002.tga -> blank.tga"])
-    expect run_command("build cut").stdout.contains("Combine: frames 1-2\n")
-    expect names_in_layer("A") == "0001.tga 0002.tga"
-    expect pictures("A") == "shut in tga, clear in tga"
-
-    for extension in ["png", "tga"] { write_file("cut/batches/fix/A/1.{extension}", "new") }
-    expect run_command("plan cut")
-      == printed(["Note: batches/fix/A/1.tga isn't approved", "Up to date."])
-  })
-}
-
-test "a blocked shot keeps its last build" with scenarios {
-  with_shot(() => {
-    expect run_command("build cut").exit_code == 0
-    approve_retake()
-    remove_file("cut/batches/fix/A/2.png")
-    expect run_command("build cut").exit_code == 1
-    expect pictures("A") == first_pictures
-  })
-}
-
 test "a build doesn't destroy a file that someone saved among the links" with scenarios {
   with_shot(() => {
     expect run_command("build cut").exit_code == 0
@@ -523,131 +398,6 @@ test "what only looks like litter stops a plan and a build" with scenarios {
     expect run_command("{each("plan", "build")} cut")
       == refused(2, ["no build made these, so move them away first", "  cut/frames/{stranger}"])
     expect read_file("cut/frames/{stranger}{inside}") == "painted"
-  })
-}
-
-test "a damaged record isn't trusted" with scenarios {
-  with_shot(() => {
-    expect run_command("build cut").exit_code == 0
-    record = read_file("cut/frames/.build.json") else panic("it was just built")
-    (was, now) = each(
-      ("}", ""),
-      (`"frames":5`, `"frames":6`),
-      (`"number":1`, `"number":9223372036854775807`),
-      (`"number":1`, `"number":-5`),
-      (`"changed_in":1`, `"changed_in":2`),
-      (`"changed_in":1`, `"changed_in":0`),
-      (`"marks":[`, `"marks":[{"changed_in":1},`),
-      (`"sky":`, `"sea":`),
-      (`"BG"`, `".."`),
-      (`"BG"`, `"A"`),
-      ("\"blank\":\"{codec.hex(sha256.sha256("clear"))}\"", `"blank":null`),
-    )
-
-    write_file("cut/frames/.build.json", record.replace(was, now))
-    if each(true, false) { approve_retake() }
-    result = run_command("build cut")
-    expect result.exit_code == 2 and result.stderr.contains(".build.json is damaged")
-  })
-}
-
-test "a preview changes nothing, and says what the build then does" with scenarios {
-  with_shot(() => {
-    expect run_command("plan cut") == printed([
-      "layer BG, frames 1-5: add batches/first/BG/sky.png",
-      "layer A, frames 1, 3: add batches/first/A/1.png",
-      "layer A, frames 2, 4: add batches/first/A/2.png",
-      "layer A, frame 5: add blank.png",
-      "Combine: frames 1-5",
-    ])
-    expect names_in_shot() == "approved.txt batches blank.png sheet.txt"
-    expect run_command("build cut").exit_code == 0
-
-    approve_retake()
-    change = "layer A, frames 2, 4: batches/fix/A/2.png replaces batches/first/A/2.png"
-    expect run_command("plan cut") == printed([change, "Combine: frames 2, 4"])
-    expect pictures("A") == first_pictures
-    expect run_command("build cut") == printed([change, "Combine: frames 2, 4", "Made build 2."])
-    expect run_command("plan cut") == printed(["Up to date."])
-  })
-}
-
-// A file is read in pieces of up to 64 KB, so this one takes several, and the last isn't full.
-test "a change to any part of a large picture is noticed" with scenarios {
-  with_shot(() => {
-    var picture = List.filled(200_001, u8(7))
-    (path, frames) = each(("batches/first/A/2.png", "frames 2, 4"), ("blank.png", "frame 5"))
-    write_file("cut/{path}", picture)
-    expect run_command("build cut").exit_code == 0
-
-    picture[each(0, 65_536, 200_000)] = 8
-    write_file("cut/{path}", picture)
-    expect run_command("plan cut")
-      == printed(["layer A, {frames}: {path} was edited", "Combine: {frames}"])
-  })
-}
-
-test "a shorter shot leaves no links behind" with scenarios {
-  with_shot(() => {
-    expect run_command("build cut").exit_code == 0
-    write_file("cut/sheet.txt", "frames 1\nlayer BG\nsky for 1\nlayer A\n1 for 1")
-    expect run_command("build cut").stdout.contains("Combine: nothing\nDiscard: frames 2-5\n")
-    expect pictures("A") == "mouth shut" and pictures("BG") == "sky"
-  })
-}
-
-test "a link that was removed or pointed elsewhere is mended, and its frame redone" with scenarios {
-  with_shot(() => {
-    expect run_command("build cut").exit_code == 0
-    main_host().run_function(() => {
-      cut = io.Folder.open_to_edit("cut")
-      cut.remove("frames/A/0001.png")
-      cut.remove("frames/A/0004.png")
-      file_details.make_symlink_below(cut, "frames/A/0004.png", "../../blank.png")
-    })
-
-    expect run_command("build cut") == printed([
-      "frames/A/0001.png was removed or changed by hand",
-      "frames/A/0004.png was removed or changed by hand",
-      "Combine: frames 1, 4",
-      "Made build 2.",
-    ])
-    expect pictures("A") == first_pictures
-  })
-}
-
-test "each build's frames to combine are kept beside the links" with scenarios {
-  with_shot(() => {
-    expect run_command("build cut").exit_code == 0
-    approve_retake()
-    expect run_command("build cut").exit_code == 0
-    expect run_command("build cut") == printed(["Up to date."])
-    expect read_file("cut/frames/redo.txt")
-      == "Build 1\n  Combine: frames 1-5\nBuild 2\n  Combine: frames 2, 4\n"
-  })
-}
-
-test "the list starts again if it's removed, and keeps the frames to discard too" with scenarios {
-  with_shot(() => {
-    expect run_command("build cut").exit_code == 0
-    approve_retake()
-    expect run_command("build cut").exit_code == 0
-    remove_file("cut/frames/redo.txt")
-    write_file("cut/sheet.txt", "frames 2\nlayer BG\nsky for 2\nlayer A\n1 for 2")
-    expect run_command("build cut").exit_code == 0
-    expect read_file("cut/frames/redo.txt")
-      == "Build 3\n  Combine: frame 2\n  Discard: frames 3-5\n"
-  })
-}
-
-test "a list that was edited by hand gets the next build on a new line" with scenarios {
-  with_shot(() => {
-    expect run_command("build cut").exit_code == 0
-    write_file("cut/frames/redo.txt", "Build 1\n  Combine: frames 4-5")
-    approve_retake()
-    expect run_command("build cut").exit_code == 0
-    expect read_file("cut/frames/redo.txt")
-      == "Build 1\n  Combine: frames 4-5\nBuild 2\n  Combine: frames 2, 4\n"
   })
 }
 
@@ -847,196 +597,6 @@ test "two commands at once act as if one ran after the other" with scenarios {
     approve_retake()
     (first, second) = each(("build", "build"), ("build", "plan"), ("plan", "build"))
     check_concurrent("{first} cut", "{second} cut", reads: ["plan cut"])
-  })
-}
-
-test "a retake that isn't approved, or is approved under the wrong name, is pointed out"
-    with scenarios {
-  with_shot(() => {
-    expect run_command("build cut").exit_code == 0
-    for file in ["A/2.png", "A/3.png", "A/2.txt", "C/2.png", "memo.txt"] {
-      write_file("cut/batches/fix/{file}", "new")
-    }
-
-    write_file("cut/approved.txt", "{first_approvals}fix a 2\nfix A 01..02\n")
-    expect run_command("{each("plan", "build")} cut") == printed([
-      "Note: approved.txt:3: no frame uses a 2",
-      "Note: approved.txt:4: no frame uses A 01..02",
-      "Note: batches/fix/A/2.png isn't approved",
-      "Up to date.",
-    ])
-  })
-}
-
-// Delivers a take of a drawing that the sheet uses. It has to get one note, on one line, which
-// calls it misnamed unless a line of approved.txt would swap it in.
-fn expect_note_on_take(batch: Str, ending: Str) {
-  expect run_command("build cut").exit_code == 0
-  path = "batches/{batch}/A/2.{ending}"
-  write_file("cut/{path}", "new")
-  shown = run_command("plan cut").stdout
-  (note, rest) = shown.cut('\n')
-  expect rest == "Up to date.\n"
-  expect not note.char_list().any(c => c.is_unsafe_to_print())
-
-  // The line is indented, so that a byte order mark in the name isn't taken for the file's.
-  write_file("cut/approved.txt", "{first_approvals} {batch} A 2\n")
-  can_be_approved = run_command("links cut").stdout.contains("-> {path}\n")
-  slip = if can_be_approved { "isn't approved" } else { "is misnamed" }
-  if batch.char_list().any(c => c.is_unsafe_to_print()) {
-    expect note.starts_with("Note: batches/") and note.ends_with("/A/2.{ending} {slip}")
-  } else {
-    expect note == "Note: {path} {slip}"
-  }
-}
-
-test "no take goes unmentioned, whatever its batch is called" (word: Text) with scenarios {
-  with_shot(() => {
-    // A disk allows neither of these characters in a name, nor a very long one.
-    name = word.first_bytes(40).replace("/", "").replace("\u{0}", "")
-    expect_note_on_take("{name}2", "png")
-  })
-}
-
-test "no take goes unmentioned for an odd character, or the case of its ending" with scenarios {
-  with_shot(() => {
-    mark = each("", "_", "リ", ".", " ", "\u{3000}", "#", "＃", "\\", "\n", "\u{1b}", "\u{2028}")
-    expect_note_on_take(each("fix{mark}2", "{mark}fix"), each("png", "PNG", "pNg"))
-  })
-}
-
-test "a batch that can't be listed doesn't stop a shot that doesn't need it" with scenarios {
-  with_shot(() => {
-    write_file("cut/batches/fix/A/2.png", "new")
-    main_host().run_function(() => file_details.chmod("cut/batches/fix", 0))
-    result = run_command("build cut")
-    expect result.exit_code == 0
-    expect result.stdout.starts_with("Note: cut/batches/fix: access is denied\n")
-  })
-}
-
-test "a batch's name can't send commands to the terminal" with scenarios {
-  with_shot(() => {
-    mark = each("\u{1b}", "\r", "\u{9b}", "\u{202e}")
-    write_file("cut/batches/fix{mark}c/A/2.png", "new")
-    main_host().run_function(() => file_details.chmod("cut/batches/fix{mark}c", 0))
-    shown = run_command("plan cut").stdout
-    expect shown.starts_with("Note: cut/batches/fix") and not shown.contains(mark)
-  })
-}
-
-test "a line break in a misnamed take's path is shown as an escape" with scenarios {
-  with_shot(() => {
-    write_file("cut/batches/fix\n2/A/2.png", "new")
-    expect run_command("plan cut").stdout.lines()[0]
-      == `Note: batches/fix\u{a}2/A/2.png is misnamed`
-  })
-}
-
-// Batch `first` has drawings 1 to 3 of layer A, and batch `fix` has retakes of 2 and 3.
-fn deliver_two_retakes() {
-  write_file("cut/sheet.txt", "frames 6\nlayer A\n1 for 2\n2 for 2\n3 for 2\n")
-  for drawing in 1..=3 {
-    write_file("cut/batches/first/A/{drawing}.png", "a{drawing}\n")
-  }
-
-  for drawing in 2..=3 {
-    write_file("cut/batches/fix/A/{drawing}.png", "b{drawing}\n")
-  }
-}
-
-test "a wide ＃ starts a comment in both files, even in the middle of a word" with scenarios {
-  with_shot(() => {
-    deliver_two_retakes()
-    write_file("cut/approved.txt", "first A 1..3\n")
-    note = "Note: batches/fix/A/3.png isn't approved"
-    expect run_command("build cut") == printed([
-      "Note: batches/fix/A/2.png isn't approved",
-      note,
-      "layer A, frames 1-2: add batches/first/A/1.png",
-      "layer A, frames 3-4: add batches/first/A/2.png",
-      "layer A, frames 5-6: add batches/first/A/3.png",
-      "Combine: frames 1-6",
-      "Made build 1.",
-    ])
-
-    write_file("cut/approved.txt", "first A 1..3\nfix A 2\u{3000}＃\u{3000}3\u{3000}はまだ\n")
-    change = "layer A, frames 3-4: batches/fix/A/2.png replaces batches/first/A/2.png"
-    expect run_command("plan cut") == printed([note, change, "Combine: frames 3-4"])
-
-    write_file(
-      "cut/approved.txt",
-      "＃リテイク\nfirst A 1..3＃初回\nfix A 2＃監督OK # 3\n＃fix A 3\n",
-    )
-    expect run_command("build cut")
-      == printed([note, change, "Combine: frames 3-4", "Made build 2."])
-
-    write_file(
-      "cut/sheet.txt",
-      """
-        ＃カット42
-        frames 4\u{3000}＃\u{3000}短縮
-        layer A＃口
-        repeat 2 times＃口パク
-        2 for 1 # 開き ＃ 1
-        ＃1 for 1
-        3 for 1＃閉じ
-        end\u{3000}＃
-        """,
-    )
-    expect run_command("links cut") == printed([
-      "frames/A/0001.png -> batches/fix/A/2.png",
-      "frames/A/0002.png -> batches/first/A/3.png",
-      "frames/A/0003.png -> batches/fix/A/2.png",
-      "frames/A/0004.png -> batches/first/A/3.png",
-    ])
-  })
-}
-
-test "what follows a wide ＃ can't approve a drawing or finish a line" with scenarios {
-  with_shot(() => {
-    deliver_two_retakes()
-    write_file("cut/approved.txt", "first A 1 2\u{3000}＃\u{3000}3\n")
-    expect run_command("build cut")
-      == refused(1, ["the shot is blocked", "  layer A, frames 5-6: drawing 3 isn't approved"])
-
-    write_file("cut/approved.txt", "first A 1..3\nfix＃2 A 2\n")
-    expect run_command("plan cut")
-      == refused(2, ["cut/approved.txt:2: expected 'BATCH LAYER DRAWING...'"])
-  })
-}
-
-test "a shot that was built with a wide ＃ in a name opens once that's renamed" with scenarios {
-  with_shot(() => {
-    (batch, layer, drawing) = each(("fix＃1", "A", "1"), ("fix1", "A＃", "1"), ("fix1", "A", "＃1"))
-    was = "batches/{batch}/{layer}/{drawing}.png"
-    link = "frames/{layer}/0001.png"
-    write_file("cut/frames/.build.json", record_of(batch, layer, drawing))
-    has_link = each(true, false)
-    if has_link {
-      main_host().run_function(() => {
-        cut = io.Folder.open_to_edit("cut")
-        cut.make_folders("frames/{layer}")
-        file_details.make_symlink_below(cut, link, "../../{was}")
-      })
-    }
-
-    write_file("cut/sheet.txt", "frames 1\nlayer A\n1 for 1\n")
-    write_file("cut/approved.txt", "fix1 A 1\n")
-    write_file("cut/batches/fix1/A/1.png", "a1\n")
-    remove_file("cut/batches/first/A/1.png")
-    changes = if layer == "A" {
-      "layer A, frame 1: batches/fix1/A/1.png replaces {was}\n"
-    } else {
-      "layer A, frame 1: add batches/fix1/A/1.png\nlayer {layer}, frame 1: remove {was}\n"
-    }
-
-    mends = if has_link { "" } else { "{link} was removed or changed by hand\n" }
-    stale = if has_link and layer == "A" { "nothing" } else { "frame 1" }
-    expect run_command("build cut")
-      == CommandResult { stdout: "{changes}{mends}Combine: {stale}\nMade build 2.\n" }
-    expect pictures("A") == "a1\n"
-    expect run_command("plan cut") == printed(["Up to date."])
   })
 }
 
@@ -1263,33 +823,6 @@ test "todo refuses a bad FRAMES as done does" with scenarios {
       expect result.exit_code == 2 and result.stdout == ""
       expect result == run_command("done cut 1 {words}")
     }
-  })
-}
-
-test "a misnamed retake gets a note, and blocks nothing" with scenarios {
-  with_talking_shot(() => {
-    remove_from_shot("frames")
-    changes = run_command("plan cut").stdout
-    write_file("cut/batches/fix1/A/2.PNG", "better")
-    expect run_command("build cut")
-      == printed(["Note: batches/fix1/A/2.PNG is misnamed", "{changes}Made build 1."])
-
-    for file in ["2027.01.08/A/2.png", "2027.01.08/A/9.png", "fix 2/A/2.png"] {
-      write_file("cut/batches/{file}", "better")
-    }
-
-    for file in ["1.png", "3.png", "02.png", "2.psd", "3.PNG/inside"] {
-      write_file("cut/batches/fix1/A/{file}", "better")
-    }
-
-    expect run_command("plan cut") == printed([
-      "Note: batches/2027.01.08/A/2.png is misnamed",
-      "Note: batches/fix 2/A/2.png is misnamed",
-      "Note: batches/fix1/A/1.png isn't approved",
-      "Note: batches/fix1/A/2.PNG is misnamed",
-      "Note: batches/fix1/A/3.png isn't approved",
-      "Up to date.",
-    ])
   })
 }
 
