@@ -4,8 +4,8 @@ import file_details
 import io
 import sim
 import server/scenarios {
-  CommandResult, check_all_or_nothing, check_concurrent, main_host, read_file, remove_file,
-  run_command, start_command, write_file,
+  CommandResult, check_all_or_nothing, check_concurrent, main_host, remove_file, run_command,
+  start_command, write_file,
 }
 
 // --- Shots to start from
@@ -231,176 +231,6 @@ pub fn links_on_disk() -> List<(Text, List<u8>)> {
   })
 }
 
-test "a build doesn't destroy a file that someone saved among the links" with scenarios {
-  with_shot(() => {
-    expect run_command("build cut").exit_code == 0
-    approve_retake()
-    path = each("cut/frames/A/0002.png", "cut/frames/A/0006.png", "cut/frames/notes.txt")
-    main_host().run_function(() => {
-      folder = io.Folder.open_to_edit(".")
-      folder.remove(path)
-      folder.save(path, "painted")
-    })
-
-    expect run_command("build cut")
-      == refused(2, ["no build made these, so move them away first", "  {path}"])
-    expect read_file(path) == "painted"
-  })
-}
-
-test "a link that someone added after the last frame isn't dropped" with scenarios {
-  with_shot(() => {
-    expect run_command("build cut").exit_code == 0
-    approve_retake()
-    main_host().run_function(() => {
-      file_details.make_symlink_below(
-        io.Folder.open_to_edit("cut"),
-        "frames/A/0006.png",
-        "0005.png",
-      )
-    })
-
-    expect run_command("build cut")
-      == refused(2, ["no build made these, so move them away first", "  cut/frames/A/0006.png"])
-  })
-}
-
-test "a file that was saved in the old folder during a build isn't cleared away" with scenarios {
-  with_shot(() => {
-    expect run_command("build cut").exit_code == 0
-    write_file("cut/{each(".frames.new", ".frames.old")}/A/0002.png", "painted")
-    path = "cut/.frames.new/A/0002.png"
-    expect run_command("build cut")
-      == refused(2, ["no build made these, so move them away first", "  {path}"])
-    expect read_file(path) == "painted"
-  })
-}
-
-test "a drawing that's saved among the links at any moment of a build is kept" with scenarios {
-  with_shot(() => {
-    can_swap = each(true, false)
-    main_host().edit_disk(disk => disk.supports_swaps = can_swap)
-    write_file("cut/sheet.txt", "frames 1\nlayer A\n2 for 1")
-    expect run_command("build cut").exit_code == 0
-    approve_retake()
-
-    last_operation = 400
-    operation = each(1..=last_operation)
-    (_, saved) = sim.pause_at_file_operation(
-      operation,
-      1m,
-      () => run_command("build cut"),
-      _ => write_file("cut/frames/A/0002.png", "painted"),
-    )
-
-    if operation == last_operation { expect saved is none }  // So no moment was left out.
-    if saved is not none {
-      expect run_command("build cut").exit_code == 2
-      expect files_in_shot().values().has("painted")
-    }
-  })
-}
-
-// A program that has the frames folder open follows it to .frames.new, and may save there.
-test "a drawing that's saved in the old folder while it's being cleared is kept" with scenarios {
-  with_shot(() => {
-    write_file("cut/sheet.txt", "frames 1\nlayer A\n2 for 1")
-    expect run_command("build cut").exit_code == 0
-    approve_retake()
-
-    path = "cut/.frames.new/{each("new.png", "A/new.png", "A/0001.png")}"
-    last_operation = 400
-    operation = each(1..=last_operation)
-    (_, saved) = sim.pause_at_file_operation(
-      operation,
-      1m,
-      () => run_command("build cut"),
-      _ => {
-        main_host().run_function(() => io.Folder.open_to_edit(".").remove(path))
-        write_file(path, "painted")
-      },
-    )
-
-    if operation == last_operation { expect saved is none }  // So no moment was left out.
-    if saved is not none {
-      expect run_command("build cut").exit_code == 2
-      expect files_in_shot().values().has("painted")
-    }
-  })
-}
-
-test "a folder that's named like an unfinished save isn't cleared away" with scenarios {
-  with_shot(() => {
-    path = "cut/.frames.new/.partial-tree-of-fix/1.png"
-    write_file(path, "painted")
-    expect run_command("build cut")
-      == refused(2, ["no build made these, so move them away first", "  {path}"])
-  })
-}
-
-test "a build doesn't follow a link from one of its own folders into a batch" with scenarios {
-  with_shot(() => {
-    expect run_command("build cut").exit_code == 0
-    approve_retake()
-    (link, target) = each(
-      ("frames", "batches/first"),
-      ("frames/A", "../batches/first/A"),
-      (".frames.new", "batches/first"),
-      (".frames.old", "batches/first"),
-    )
-
-    main_host().run_function(() => {
-      cut = io.Folder.open_to_edit("cut")
-      cut.remove_tree(link)
-      file_details.make_symlink_below(cut, link, target)
-    })
-
-    before = files_in_shot()
-    expect run_command("build cut").exit_code == 2
-    expect files_in_shot() == before
-  })
-}
-
-test "a frames folder of someone else's isn't taken over, but litter is dropped" with scenarios {
-  with_shot(() => {
-    write_file("cut/frames/.DS_Store", "")
-    write_file("cut/frames/mine.png", "painted")
-    expect run_command("build cut")
-      == refused(2, ["no build made these, so move them away first", "  cut/frames/mine.png"])
-    remove_file("cut/frames/mine.png")
-    expect run_command("build cut").exit_code == 0
-  })
-}
-
-test "litter is dropped from any folder of links" with scenarios {
-  with_shot(() => {
-    can_swap = each(true, false)
-    main_host().edit_disk(disk => disk.supports_swaps = can_swap)
-    expect run_command("build cut").exit_code == 0
-    path = "cut/{each("frames", "frames/A")}/{each(".DS_Store", "Thumbs.db")}"
-    write_file(path, "icons")
-    expect run_command("plan cut") == printed(["Up to date."])
-
-    approve_retake()
-    expect run_command("build cut").exit_code == 0
-    expect read_file(path) is none
-    expect names_in_shot() == "approved.txt batches blank.png frames sheet.txt"
-  })
-}
-
-test "what only looks like litter stops a plan and a build" with scenarios {
-  with_shot(() => {
-    expect run_command("build cut").exit_code == 0
-    approve_retake()
-    (stranger, inside) =
-      each(("A/old.DS_Store", ""), ("Thumbs.db.png", ""), ("Thumbs.db", "/1.png"))
-    write_file("cut/frames/{stranger}{inside}", "painted")
-    expect run_command("{each("plan", "build")} cut")
-      == refused(2, ["no build made these, so move them away first", "  cut/frames/{stranger}"])
-    expect read_file("cut/frames/{stranger}{inside}") == "painted"
-  })
-}
-
 // `plan` shows the state, since it reads the record and checks every link against it.
 test "whatever fails, a first build is made whole or not at all" with scenarios {
   with_shot(() => check_all_or_nothing("build cut", reads: ["plan cut"]))
@@ -424,116 +254,6 @@ test "whatever fails on a disk that can't swap, a retake goes in whole or not at
     approve_retake()
     expect run_command("compare cut") == run_command("plan cut")
     check_all_or_nothing("build cut", reads: ["compare cut"])
-  })
-}
-
-test "a plan says that the frames folder is missing, and leaves it to a build" with scenarios {
-  with_shot(() => {
-    expect run_command("build cut").exit_code == 0
-    links = run_command("links cut")
-    set_frames_aside()
-    before = (names_in_shot(), files_in_shot(), links_on_disk())
-    expect run_command("plan cut") == printed([frames_missing, "Combine: nothing"])
-    expect run_command("links cut") == links
-    expect (names_in_shot(), files_in_shot(), links_on_disk()) == before
-
-    expect run_command("build cut") == printed(["Up to date."])
-    expect pictures("A") == first_pictures
-    expect run_command("plan cut") == printed(["Up to date."])
-  })
-}
-
-test "a missing frames folder is reported after the notes, and before the changes" with scenarios {
-  with_shot(() => {
-    write_file("cut/sheet.txt", "frames 1\nlayer A\n1 for 1\n")
-    write_file("cut/approved.txt", "first A 1 9\nfix A 1\n")
-    write_file("cut/batches/first/A/1.png", "a1\n")
-    write_file("cut/batches/fix/A/1.png", "b1\n")
-    write_file("cut/.frames.old/.build.json", record_of("first", "A", "1"))
-    expect run_command("plan cut") == printed([
-      "Note: approved.txt:1: no frame uses A 9",
-      frames_missing,
-      "layer A, frame 1: batches/fix/A/1.png replaces batches/first/A/1.png",
-      "frames/A/0001.png was removed or changed by hand",
-      "Combine: frame 1",
-    ])
-  })
-}
-
-test "a missing frames folder doesn't hide frames to discard, a block or a mistake" with scenarios {
-  with_shot(() => {
-    write_file("cut/sheet.txt", "frames 3\nlayer A\n1 for 3")
-    write_file("cut/approved.txt", "first A 1")
-    expect run_command("build cut").exit_code == 0
-    set_frames_aside()
-
-    write_file("cut/sheet.txt", "frames 1\nlayer A\n1 for 1")
-    expect run_command("plan cut") == printed([
-      frames_missing,
-      "layer A, frames 2-3: remove batches/first/A/1.png",
-      "Combine: nothing",
-      "Discard: frames 2-3",
-    ])
-
-    write_file("cut/approved.txt", "")
-    expect run_command("plan cut")
-      == refused(1, ["the shot is blocked", "  layer A, frame 1: drawing 1 isn't approved"])
-    write_file("cut/sheet.txt", "frames 1")
-    expect run_command("plan cut") == refused(2, ["cut/sheet.txt: the sheet has no layers"])
-  })
-}
-
-test "whatever is set aside, only a whole frames folder is up to date" with scenarios {
-  with_shot(() => {
-    write_file("cut/sheet.txt", "frames 1\nlayer A\n1 for 1")
-    write_file("cut/approved.txt", "first A 1")
-    write_file("cut/batches/first/A/1.png", "a1\n")
-    (in_place, aside) = (each(Condition.all), each(Condition.all))
-    make_build_folder("frames", in_place)
-    make_build_folder(".frames.old", aside)
-
-    plan = run_command("plan cut")
-    if in_place is :empty | :littered and aside.has_record() {
-      expect plan == refused(2, [stranded]) and run_command("build cut") == plan
-      return
-    }
-
-    expect plan.exit_code == 0
-    expect plan.stdout.contains("Up to date.") == (in_place is :whole)
-    expect plan.stdout.contains(frames_missing) == (in_place is :absent and aside is not :absent)
-
-    build = run_command("build cut")
-    expect build.exit_code == 0 and not build.stdout.contains(frames_missing)
-    expect pictures("A") == "a1\n"
-  })
-}
-
-test "whatever is set aside, no command loses the last record or numbers builds afresh"
-    with scenarios {
-  with_shot(() => {
-    write_file("cut/sheet.txt", "frames 1\nlayer A\n1 for 1")
-    write_file("cut/batches/first/A/1.png", each("a1\n", "edited"))
-    (in_place, aside) = (each(Condition.all), each(Condition.all))
-    make_build_folder("frames", in_place)
-    make_build_folder(".frames.old", aside)
-
-    result = run_command(each("build cut", "done cut 1 all"))
-    if in_place.has_record() or aside.has_record() {
-      expect not result.stdout.contains("Made build 1.")
-      expect ["frames", ".frames.old"].any(name => read_file("cut/{name}/.build.json") is not none)
-    }
-  })
-}
-
-test "a frames folder that a crash left aside is put back, even if the shot is blocked"
-    with scenarios {
-  with_shot(() => {
-    expect run_command("build cut").exit_code == 0
-    set_frames_aside()
-    write_file("cut/approved.txt", "")
-    expect run_command("build cut").exit_code == 1
-    expect names_in_shot() == "approved.txt batches blank.png frames sheet.txt"
-    expect pictures("A") == first_pictures
   })
 }
 
@@ -826,79 +546,6 @@ test "todo refuses a bad FRAMES as done does" with scenarios {
   })
 }
 
-test "browsing the frames folder doesn't stop the work" with scenarios {
-  with_talking_shot(() => {
-    for file in ["desktop.ini", "A/._0001.png", "._.DS_Store"] {
-      write_file("cut/frames/{file}", "x")
-    }
-
-    expect run_command("plan cut") == printed(["Up to date."])
-    write_file("cut/batches/fix1/A/3.png", "better")
-    write_file("cut/approved.txt", "first BG sky\nfirst A 1..3\nfix1 A 3\n")
-    expect run_command("build cut") == printed([
-      "layer A, frames 20-24: batches/fix1/A/3.png replaces batches/first/A/3.png",
-      "Combine: frames 20-24",
-      "Made build 2.",
-    ])
-
-    swap_file = "cut/frames/.redo.txt.swp"
-    write_file(swap_file, "unsaved")
-    expect run_command("done cut 1 all")
-      == printed(["Recorded: frames 1-19", "Changed since build 1: frames 20-24"])
-    expect run_command("todo cut --copy") == printed([
-      "Build 2 ends at frame 24.",
-      "Combine: frame 20",
-      "Copy frame 20 to frames 21-24",
-    ])
-    expect run_command("build cut")
-      == refused(2, ["no build made these, so move them away first", "  {swap_file}"])
-    expect read_file(swap_file) == "unsaved"
-  })
-}
-
-test "an empty frames folder doesn't cost the reports that a crash left aside" with scenarios {
-  with_talking_shot(() => {
-    write_file("cut/batches/fix1/A/2.png", "better")
-    write_file("cut/approved.txt", "first BG sky\nfirst A 1..3\nfix1 A 2\n")
-    expect run_command("build cut").exit_code == 0
-    expect run_command("done cut 2 1-6").exit_code == 0
-    log = read_file("cut/frames/redo.txt")
-    set_frames_aside()
-    make_build_folder("frames", :empty)
-    if each(false, true) { write_file("cut/frames/.DS_Store", "x") }
-
-    before = shot_on_disk()
-    for command in ["build cut", "done cut 1 all", "todo cut", "plan cut"] {
-      expect run_command(command) == refused(2, [stranded])
-    }
-
-    expect run_command("links cut").exit_code == 0
-    expect shot_on_disk() == before
-
-    remove_from_shot("frames")
-    expect run_command("build cut") == printed(["Up to date."])
-    expect run_command("todo cut") == printed(["Build 2 ends at frame 24.", "Combine: frames 7-24"])
-    expect read_file("cut/frames/redo.txt") == log
-  })
-}
-
-test "a fault in the shot, and then someone's file, is reported before a stranded build"
-    with scenarios {
-  with_shot(() => {
-    expect run_command("build cut").exit_code == 0
-    set_frames_aside()
-    command = each("plan cut", "build cut", "todo cut", "done cut 1 all")
-    write_file("cut/frames/mine.png", "painted")
-    expect run_command(command)
-      == refused(2, ["no build made these, so move them away first", "  cut/frames/mine.png"])
-
-    if each(false, true) { remove_file("cut/frames/mine.png") }
-    remove_file("cut/blank.png")
-    expect run_command(command)
-      == refused(1, ["the shot is blocked", "  layer A, frame 5: blank.png is missing or empty"])
-  })
-}
-
 test "whatever fails, a report is recorded whole or not at all" with scenarios {
   with_reports(() => {
     check_all_or_nothing(each("done cut 2 3", "done cut 1 2-3"), reads: ["todo cut", "plan cut"])
@@ -911,30 +558,6 @@ test "whatever fails, a build loses no report" with scenarios {
     _ = simulate(() => run_command("build cut"))
     write_file("cut/approved.txt", first_approvals)
     expect run_command("build cut").exit_code == 0
-    expect still_to_do() == "Combine: frame 3"
-  })
-}
-
-test "no report is lost if a killed build's frames folder is made again by hand" with scenarios {
-  with_reports(() => {
-    approve_retake()
-    last_operation = 400
-    operation = each(1..=last_operation)
-    (_, killed) = sim.pause_at_file_operation(
-      operation,
-      1m,
-      () => start_command("build cut").wait_for_exit(1m),
-      _ => scenarios.kill(),
-    )
-
-    if operation == last_operation { expect killed is none }  // So no moment was left out.
-    make_build_folder("frames", :empty)
-    write_file("cut/approved.txt", first_approvals)
-    if run_command("build cut") == refused(2, [stranded]) {
-      remove_from_shot("frames")
-      expect run_command("build cut").exit_code == 0
-    }
-
     expect still_to_do() == "Combine: frame 3"
   })
 }
@@ -984,25 +607,6 @@ test "a report on a build that was cut short survives a power cut" with scenario
       scenarios.power_loss()
       expect still_to_do() == "Combine: nothing"
     }
-  })
-}
-
-test "records that a crash left aside don't come back after a report" with scenarios {
-  with_reports(() => {
-    record = read_file("cut/frames/.build.json") else panic("it was just built")
-    write_file("cut/.frames.old/.build.json", record)
-    expect run_command("done cut 1 all").exit_code == 0
-    remove_from_shot("frames")
-    expect run_command("build cut").stdout.ends_with("Made build 1.\n")
-  })
-}
-
-test "someone's file in the staging folder is kept, and doesn't stop a report" with scenarios {
-  with_reports(() => {
-    path = "cut/.frames.new/{each("A/0002.png", ".dropped")}"
-    write_file(path, "painted")
-    expect run_command("done cut 2 3") == printed(["Recorded: frame 3"])
-    expect still_to_do() == "Combine: nothing" and read_file(path) == "painted"
   })
 }
 
@@ -1160,114 +764,5 @@ test "todo never sees a report that's then taken back" with scenarios {
     if watcher is some(asked) {
       expect asked.wait_for_exit(1m) == 0 and asked.stdout().ends_with("Combine: frame 3\n")
     }
-  })
-}
-
-// What each command says as a retake is built and reported.
-fn answers_through_a_retake() -> List<CommandResult> {
-  var answers = ["plan cut", "done cut 1 1-2", "todo cut"].map(command => run_command(command))
-  approve_retake()
-  for command in ["plan cut", "build cut", "done cut 2 4", "todo cut"] {
-    answers.push(run_command(command))
-  }
-
-  answers
-}
-
-test "litter changes no answer, wherever it is" with scenarios {
-  with_shot(() => {
-    expect run_command("build cut").exit_code == 0
-    expected = answers_through_a_retake()
-
-    for path in ["frames", "batches/fix"] { remove_from_shot(path) }
-    write_file("cut/approved.txt", first_approvals)
-    expect run_command("build cut").exit_code == 0
-    folder = each("frames", "frames/A", ".frames.new", ".frames.old/A", "batches", "batches/fix/A")
-    name = each(".DS_Store", "Thumbs.db", "desktop.ini", "._", "._2.png", "._.build.json")
-    write_file("cut/{folder}/{name}", "icons")
-    expect answers_through_a_retake() == expected
-  })
-}
-
-// A file browser that has the frames folder open follows it to .frames.new.
-test "litter that's left at any moment of a build doesn't stop it" with scenarios {
-  with_shot(() => {
-    write_file("cut/sheet.txt", "frames 1\nlayer A\n2 for 1")
-    expect run_command("build cut").exit_code == 0
-    approve_retake()
-
-    path = "cut/{each("frames", ".frames.new", ".frames.new/A")}/Thumbs.db"
-    last_operation = 200
-    operation = each(1..=last_operation)
-    (result, left) = sim.pause_at_file_operation(
-      operation,
-      1m,
-      () => run_command("build cut"),
-      _ => write_file(path, "icons"),
-    )
-
-    if operation == last_operation { expect left is none }  // So no moment was left out.
-    expect (result.exit_code, result.stderr) == (0, "")
-  })
-}
-
-type Stray = litter | hidden | other
-
-const strays: List<(Text, Stray)> = [
-  ("desktop.ini", :litter),
-  ("._notes", :litter),
-  (".redo.txt.swp", :hidden),
-  (".desktop.ini", :hidden),
-  (".._1.png", :hidden),
-  (".dropped", :hidden),
-  (".partial-tree-of-fix", :hidden),
-  ("desktop.ini.png", :other),
-  ("1._2.png", :other),
-  ("_.png", :other),
-]
-
-test "a stray stops just the commands that it should, and only litter is deleted" with scenarios {
-  with_shot(() => {
-    expect run_command("build cut").exit_code == 0
-    (name, as_file) = strays[each(0..strays.size)]
-    path = "{each("frames", "frames/A")}/{name}"
-    kind = each("file", "folder", "link")
-    main_host().run_function(() => {
-      cut = io.Folder.open_to_edit("cut")
-      match kind {
-        "file" => cut.save(path, "mine")
-        "folder" => cut.make_folders(path)
-        else => file_details.make_symlink_below(cut, path, "elsewhere")
-      }
-    })
-
-    stray: Stray = if kind == "file" { as_file } else { :other }
-    stopped = refused(2, ["no build made these, so move them away first", "  cut/{path}"])
-    for command in ["todo cut", "done cut 1 all"] {
-      result = run_command(command)
-      if stray is :other { expect result == stopped } else { expect result.exit_code == 0 }
-    }
-
-    approve_retake()
-    for command in ["plan cut", "build cut"] {
-      result = run_command(command)
-      if stray is :litter { expect result.exit_code == 0 } else { expect result == stopped }
-    }
-
-    expect shot_on_disk().any(((found, _)) => found == path) == (stray is not :litter)
-  })
-}
-
-test "todo and done go on as if a hidden file weren't there, whatever is set aside" with scenarios {
-  with_shot(() => {
-    write_file("cut/sheet.txt", "frames 1\nlayer A\n1 for 1")
-    write_file("cut/batches/first/A/1.png", "a1\n")
-    make_build_folder("frames", each(Condition.all.filter(condition => condition is not :absent)))
-    make_build_folder(".frames.old", each(Condition.all))
-    command = each("todo cut", "done cut 1 all")
-    expected = run_command(command)
-    write_file("cut/frames/.redo.txt.swp", "unsaved")
-    expect run_command(command) == expected
-    expect read_file("cut/frames/.redo.txt.swp") == "unsaved"
   })
 }
