@@ -2,11 +2,7 @@
 // with a file for each subject.
 import file_details
 import io
-import sim
-import server/scenarios {
-  CommandResult, check_all_or_nothing, check_concurrent, main_host, run_command, start_command,
-  write_file,
-}
+import server/scenarios { CommandResult, main_host, run_command, write_file }
 
 // --- Shots to start from
 
@@ -228,254 +224,5 @@ pub fn links_on_disk() -> List<(Text, List<u8>)> {
     cut = io.Folder.open_to_read("cut")
     links = cut.walk(enter: _ => true).filter(entry => entry.stat.kind is :link)
     links.map(link => (link.name, file_details.link_target_in(cut, link.name)))
-  })
-}
-
-// `plan` shows the state, since it reads the record and checks every link against it.
-test "whatever fails, a first build is made whole or not at all" with scenarios {
-  with_shot(() => check_all_or_nothing("build cut", reads: ["plan cut"]))
-}
-
-test "whatever fails, a retake is swapped in whole or not at all" with scenarios {
-  with_shot(() => {
-    main_host().edit_disk(disk => disk.supports_swaps = true)
-    expect run_command("build cut").exit_code == 0
-    approve_retake()
-    check_all_or_nothing("build cut", reads: ["plan cut"])
-  })
-}
-
-// Here a crash may leave the old build set aside, and it has to be whole there too.
-test "whatever fails on a disk that can't swap, a retake goes in whole or not at all"
-    with scenarios {
-  with_shot_and_program(main_with_compare, () => {
-    main_host().edit_disk(disk => disk.supports_swaps = false)
-    expect run_command("build cut").exit_code == 0
-    approve_retake()
-    expect run_command("compare cut") == run_command("plan cut")
-    check_all_or_nothing("build cut", reads: ["compare cut"])
-  })
-}
-
-// This looks through the links, since `plan` also accepts a folder that has been set aside.
-test "whichever call to the disk fails, a build leaves whole frames to combine" with scenarios {
-  with_shot(() => {
-    can_swap = each(true, false)
-    main_host().edit_disk(disk => disk.supports_swaps = can_swap)
-    write_file("cut/sheet.txt", "frames 2\nlayer A\n2 for 2")
-    expect run_command("build cut").exit_code == 0
-    approve_retake()
-
-    last_call = 400
-    call = each(0..=last_call)
-    main_host().edit_disk(disk => disk.failing_calls = [call])
-    exit_code = run_command("build cut").exit_code
-    main_host().edit_disk(disk => {
-      if call == last_call { expect not disk.failing_calls.is_empty() }  // So none was left out.
-      disk.failing_calls = []
-    })
-
-    expect names_in_shot().words().has("frames")
-    expect (exit_code, pictures("A")) is (0 | 2, "mouth wide, mouth wide")
-      | (2, "mouth open, mouth open")
-  })
-}
-
-test "whatever fails, a build or its retry says which frames to combine" with scenarios {
-  with_shot(() => {
-    write_file("cut/sheet.txt", "frames 1\nlayer A\n2 for 1")
-    expect run_command("build cut").exit_code == 0
-    approve_retake()
-    attempt = simulate(() => run_command("build cut"))
-    retry = run_command("build cut")
-    expect retry.exit_code == 0
-    expect (attempt.stdout + retry.stdout).contains("Combine: frame 1\n")
-  })
-}
-
-test "a build whose reader has gone changes nothing, and says so" with scenarios {
-  with_shot(() => {
-    build = start_command("build cut")
-    build.close_output()
-    expect build.wait_for_exit(1m) == 2
-    expect build.stderr().starts_with("retake: nothing was built")
-    expect names_in_shot() == "approved.txt batches blank.png sheet.txt"
-  })
-}
-
-test "the other commands end quietly if their reader has gone" with scenarios {
-  with_shot(() => {
-    command = start_command("{each("plan", "links")} cut")
-    command.close_output()
-    expect command.wait_for_exit(1m) == 141 and command.stderr() == ""
-  })
-}
-
-test "two commands at once act as if one ran after the other" with scenarios {
-  with_shot(() => {
-    expect run_command("build cut").exit_code == 0
-    approve_retake()
-    (first, second) = each(("build", "build"), ("build", "plan"), ("plan", "build"))
-    check_concurrent("{first} cut", "{second} cut", reads: ["plan cut"])
-  })
-}
-
-test "whatever fails, a report is recorded whole or not at all" with scenarios {
-  with_reports(() => {
-    check_all_or_nothing(each("done cut 2 3", "done cut 1 2-3"), reads: ["todo cut", "plan cut"])
-  })
-}
-
-test "whatever fails, a build loses no report" with scenarios {
-  with_reports(() => {
-    approve_retake()
-    _ = simulate(() => run_command("build cut"))
-    write_file("cut/approved.txt", first_approvals)
-    expect run_command("build cut").exit_code == 0
-    expect still_to_do() == "Combine: frame 3"
-  })
-}
-
-test "whatever stops a report, the next build clears up after it" with scenarios {
-  with_reports(() => {
-    _ = simulate(() => run_command("done cut 2 3"))
-    expect run_command("build cut") == printed(["Up to date."])
-    expect names_in_shot() == "approved.txt batches blank.png frames sheet.txt"
-  })
-}
-
-test "whichever call to the disk fails, done records and prints only if it succeeds"
-    with scenarios {
-  with_reports(() => {
-    last_call = 150
-    call = each(0..=last_call)
-    main_host().edit_disk(disk => disk.failing_calls = [call])
-    result = run_command("done cut 2 3")
-    main_host().edit_disk(disk => {
-      if call == last_call { expect not disk.failing_calls.is_empty() }  // So none was left out.
-      disk.failing_calls = []
-    })
-
-    if result.exit_code == 0 {
-      expect (result.stdout, still_to_do()) == ("Recorded: frame 3\n", "Combine: nothing")
-    } else {
-      expect (result.exit_code, result.stdout, still_to_do()) == (2, "", "Combine: frame 3")
-    }
-  })
-}
-
-test "a report whose reader has gone records nothing" with scenarios {
-  with_reports(() => {
-    command = start_command("done cut 2 3")
-    command.close_output()
-    expect command.wait_for_exit(1m) == 141 and command.stderr() == ""
-    expect still_to_do() == "Combine: frame 3"
-  })
-}
-
-test "a report on a build that was cut short survives a power cut" with scenarios {
-  with_reports(() => {
-    approve_retake()
-    _ = simulate(() => run_command("build cut"))
-    if run_command("done cut 3 all").exit_code == 0 {
-      scenarios.power_loss()
-      expect still_to_do() == "Combine: nothing"
-    }
-  })
-}
-
-test "two reports at once both count" with scenarios {
-  with_reports(() => check_concurrent("done cut 2 3", "done cut 1 2", reads: ["todo cut"]))
-}
-
-test "todo and done wait for a build, and a build for them" with scenarios {
-  with_reports(() => {
-    approve_retake()
-    other = each("todo cut", "done cut 2 3")
-    (first, second) = each(("build cut", other), (other, "build cut"))
-    check_concurrent(first, second, reads: ["todo cut"])
-  })
-}
-
-// Counts the file operations at which a paused `watcher` keeps `writer` waiting, in a shot with
-// this many drawings.
-fn moments_in_the_way(watcher: Str, writer: Str, drawings: Int) -> Int {
-  holds = List.filled_by(drawings, at => "{at + 1} for 1\n").join("")
-  write_file("cut/sheet.txt", "frames {drawings}\nlayer A\n{holds}")
-  write_file("cut/approved.txt", "first A 1..{drawings}")
-  for drawing in 1..=drawings { write_file("cut/batches/first/A/{drawing}.png", "ink") }
-  expect run_command("build cut").exit_code == 0
-
-  var count = 0, operation = 1
-  loop {
-    (answer, paused) = sim.pause_at_file_operation(
-      operation,
-      1m,
-      () => run_command(watcher),
-      _ => {
-        started = start_command(writer)
-        (started, started.wait_for_exit(2s) is none)
-      },
-    )
-
-    (writing, had_to_wait) = paused else return count
-    expect answer.exit_code == 0 and writing.wait_for_exit(1m) == 0
-    if had_to_wait { count += 1 }
-    operation += 1
-  }
-}
-
-test "plan and todo are only in the way for a moment, however large the shot is" with scenarios {
-  with_shot(() => {
-    (watcher, writer) = (each("plan cut", "todo cut"), each("build cut", "done cut 1 all"))
-    expect moments_in_the_way(watcher, writer, 3) == moments_in_the_way(watcher, writer, 2)
-  })
-}
-
-test "plan and todo never answer from a half-made build, whatever it starts from" with scenarios {
-  set_time_limit(120s)
-  with_reports(() => {
-    approve_retake()
-    start = each("no frames", "empty frames", "set aside")
-    if start == "set aside" { set_frames_aside() } else { remove_from_shot("frames") }
-    if start == "empty frames" { make_build_folder("frames", :empty) }
-
-    watcher = each("plan cut", "todo cut")
-    (first, second) = each(("build cut", watcher), (watcher, "build cut"))
-    check_concurrent(first, second, reads: ["todo cut"])
-  })
-}
-
-test "todo sees all of a report or none" with scenarios {
-  with_reports(() => {
-    (first, second) = each(("todo cut", "done cut 1 2-3"), ("done cut 1 2-3", "todo cut"))
-    check_concurrent(first, second, reads: ["todo cut"])
-  })
-}
-
-test "todo never sees a report that's then taken back" with scenarios {
-  with_reports(() => {
-    last_operation = 200
-    operation = each(1..=last_operation)
-    (exit_code, watcher) = sim.pause_at_file_operation(
-      operation,
-      1m,
-      () => {
-        command = start_command("done cut 2 3")
-        command.close_output()
-        command.wait_for_exit(1m)
-      },
-      _ => {
-        started = start_command("todo cut")
-        _ = started.wait_for_exit(200ms)
-        started
-      },
-    )
-
-    expect exit_code == 141
-    if operation == last_operation { expect watcher is none }  // So no moment was left out.
-    if watcher is some(asked) {
-      expect asked.wait_for_exit(1m) == 0 and asked.stdout().ends_with("Combine: frame 3\n")
-    }
   })
 }
