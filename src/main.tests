@@ -2,6 +2,7 @@
 // with a file for each subject.
 import file_details
 import io
+import system
 import server/scenarios { CommandResult, main_host, run_command, write_file }
 
 // --- Shots to start from
@@ -75,8 +76,7 @@ pub fn with_talking_shot(scene: fn()) {
 // Makes build 2 of a shot of three frames. Only frame 2 has changed, and frames 1 and 2 are right.
 pub fn with_reports(scene: fn()) {
   with_shot(() => {
-    can_swap = each(true, false)
-    main_host().edit_disk(disk => disk.supports_swaps = can_swap)
+    try_with_and_without_swaps()
     write_file("cut/approved.txt", "first A 1..2")
     write_file("cut/sheet.txt", "frames 3\nlayer A\n1 for 3")
     expect run_command("build cut").exit_code == 0
@@ -144,10 +144,13 @@ pub fn refused(exit_code: Int, lines: [Str]) -> CommandResult {
   CommandResult { exit_code, stderr: "retake: {lines.join("\n")}\n" }
 }
 
+// The answer of a command that this stray stops.
+pub fn stopped_by(stray: Str) -> CommandResult {
+  refused(2, ["no build made these, so move them away first", "  {stray}"])
+}
+
 pub const frames_missing = "frames is missing, and a build will put it back"
-
 pub const build_first = "the shot isn't up to date, so build first"
-
 pub const stranded = "the last build is in .frames.old, so remove frames and build again"
 
 // The lines of `todo` after its first.
@@ -157,20 +160,10 @@ pub fn still_to_do() -> Text {
   result.stdout.lines()[1..].join("; ")
 }
 
-// Reads the numbers in a line such as "Combine: frames 1, 3-4".
-pub fn frames_listed(output: Str) -> List<Int> {
-  line = output.lines().first_where(line => line.starts_with("Combine: frame")) else return []
-  numbers_in(line.replace(",", "").words().list()[2..])
-}
-
 // The frames on the line that starts like this, which has the form "LEAD frames 1, 3-4".
 pub fn frames_after(lead: Str, output: Str) -> List<Int> {
   line = output.lines().first_where(line => line.starts_with(lead)) else return []
-  numbers_in(line.trim_prefix(lead).replace(",", "").words().list()[1..])
-}
-
-fn numbers_in(words: [Str]) -> List<Int> {
-  words.flat_map(word => {
+  line.trim_prefix(lead).replace(",", "").words().list()[1..].flat_map(word => {
     ends = word.split('-').map(end => end.to_int() else panic("not a frame"))
     List.filled_by(ends[ends.size - 1] - ends[0] + 1, step => ends[0] + step)
   })
@@ -191,8 +184,10 @@ pub fn names_in_shot() -> Text {
   main_host().run_function(() => io.list_names("cut").join(" "))
 }
 
-// Everything in the shot, with what each file or link holds.
-pub fn shot_on_disk() -> List<(Text, List<u8>)> {
+// `held` is a file's contents or a link's target.
+pub data DiskEntry { name: Text, kind: system.FileKind, held: List<u8> }
+
+pub fn shot_on_disk() -> List<DiskEntry> {
   main_host().run_function(() => {
     cut = io.Folder.open_to_read("cut")
     cut.walk(enter: _ => true).map(entry => {
@@ -202,27 +197,24 @@ pub fn shot_on_disk() -> List<(Text, List<u8>)> {
         else => []
       }
 
-      (entry.name, held)
+      DiskEntry { name: entry.name, kind: entry.stat.kind, held }
     })
   })
 }
 
 // Every file in the shot, apart from the build's own two.
-pub fn files_in_shot() -> Map<Text, Text> {
-  main_host().run_function(() => {
-    cut = io.Folder.open_to_read("cut")
-    files = cut.walk(enter: _ => true).filter(entry => {
-      entry.stat.kind is :file and entry.name is not "frames/.build.json" | "frames/redo.txt"
-    })
-
-    Map.of(files, file => (file.name, cut.read_text(file.name)))
+pub fn files_on_disk() -> List<DiskEntry> {
+  shot_on_disk().filter(entry => {
+    entry.kind is :file and entry.name is not "frames/.build.json" | "frames/redo.txt"
   })
 }
 
-pub fn links_on_disk() -> List<(Text, List<u8>)> {
-  main_host().run_function(() => {
-    cut = io.Folder.open_to_read("cut")
-    links = cut.walk(enter: _ => true).filter(entry => entry.stat.kind is :link)
-    links.map(link => (link.name, file_details.link_target_in(cut, link.name)))
-  })
+pub fn links_on_disk() -> List<DiskEntry> { shot_on_disk().filter(entry => entry.kind is :link) }
+
+// --- Sweeps, which run the test that calls them once for each case
+
+// Some disks can swap two folders in one step, and the rest need two renames.
+pub fn try_with_and_without_swaps() {
+  can_swap = each(true, false)
+  main_host().edit_disk(disk => disk.supports_swaps = can_swap)
 }

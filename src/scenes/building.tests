@@ -6,13 +6,12 @@ import sha256
 import server/scenarios { main_host, read_file, remove_file, run_command, write_file }
 import ../main {
   approve_retake, first_pictures, names_in_shot, pictures, printed, refused, retake_pictures,
-  with_shot,
+  try_with_and_without_swaps, with_shot,
 }
 
 test "a build links every frame, and the next swaps in a retake" with scenarios {
   with_shot(() => {
-    can_swap = each(true, false)
-    main_host().edit_disk(disk => disk.supports_swaps = can_swap)
+    try_with_and_without_swaps()
     expect run_command("build cut").exit_code == 0
     expect pictures("A") == first_pictures
     expect run_command("build cut") == printed(["Up to date."])

@@ -2,7 +2,7 @@
 import server/scenarios { check_all_or_nothing, main_host, run_command, start_command, write_file }
 import ../main {
   approve_retake, first_approvals, main_with_compare, names_in_shot, pictures, printed, still_to_do,
-  with_reports, with_shot, with_shot_and_program,
+  try_with_and_without_swaps, with_reports, with_shot, with_shot_and_program,
 }
 
 // `plan` shows the state, since it reads the record and checks every link against it.
@@ -34,8 +34,7 @@ test "whatever fails on a disk that can't swap, a retake goes in whole or not at
 // This looks through the links, since `plan` also accepts a folder that has been set aside.
 test "whichever call to the disk fails, a build leaves whole frames to combine" with scenarios {
   with_shot(() => {
-    can_swap = each(true, false)
-    main_host().edit_disk(disk => disk.supports_swaps = can_swap)
+    try_with_and_without_swaps()
     write_file("cut/sheet.txt", "frames 2\nlayer A\n2 for 2")
     expect run_command("build cut").exit_code == 0
     approve_retake()

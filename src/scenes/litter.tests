@@ -1,15 +1,14 @@
 // What file browsers leave behind stops nothing, and may be dropped.
 import sim
-import server/scenarios { CommandResult, main_host, read_file, run_command, write_file }
+import server/scenarios { CommandResult, read_file, run_command, write_file }
 import ../main {
-  approve_retake, first_approvals, names_in_shot, printed, refused, remove_from_shot, with_shot,
-  with_talking_shot,
+  approve_retake, first_approvals, names_in_shot, printed, remove_from_shot, stopped_by,
+  try_with_and_without_swaps, with_shot, with_talking_shot,
 }
 
 test "litter is dropped from any folder of links" with scenarios {
   with_shot(() => {
-    can_swap = each(true, false)
-    main_host().edit_disk(disk => disk.supports_swaps = can_swap)
+    try_with_and_without_swaps()
     expect run_command("build cut").exit_code == 0
     path = "cut/{each("frames", "frames/A")}/{each(".DS_Store", "Thumbs.db")}"
     write_file(path, "icons")
@@ -29,8 +28,7 @@ test "what only looks like litter stops a plan and a build" with scenarios {
     (stranger, inside) =
       each(("A/old.DS_Store", ""), ("Thumbs.db.png", ""), ("Thumbs.db", "/1.png"))
     write_file("cut/frames/{stranger}{inside}", "painted")
-    expect run_command("{each("plan", "build")} cut")
-      == refused(2, ["no build made these, so move them away first", "  cut/frames/{stranger}"])
+    expect run_command("{each("plan", "build")} cut") == stopped_by("cut/frames/{stranger}")
     expect read_file("cut/frames/{stranger}{inside}") == "painted"
   })
 }
@@ -59,8 +57,7 @@ test "browsing the frames folder doesn't stop the work" with scenarios {
       "Combine: frame 20",
       "Copy frame 20 to frames 21-24",
     ])
-    expect run_command("build cut")
-      == refused(2, ["no build made these, so move them away first", "  {swap_file}"])
+    expect run_command("build cut") == stopped_by(swap_file)
     expect read_file(swap_file) == "unsaved"
   })
 }

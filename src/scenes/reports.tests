@@ -1,8 +1,8 @@
 // What `todo` lists and `done` records, on a sound disk.
 import server/scenarios { remove_file, run_command, write_file }
 import ../main {
-  approve_retake, build_first, make_build_folder, printed, record_of, refused, remove_from_shot,
-  set_frames_aside, shot_on_disk, still_to_do, with_shot, with_talking_shot,
+  DiskEntry, approve_retake, build_first, make_build_folder, printed, record_of, refused,
+  remove_from_shot, set_frames_aside, shot_on_disk, still_to_do, with_shot, with_talking_shot,
 }
 
 test "todo lists every frame of a new build, with no notes, and changes nothing" with scenarios {
@@ -47,8 +47,8 @@ test "todo is cut down to FRAMES" with scenarios {
   })
 }
 
-fn all_but_the_record() -> List<(Text, List<u8>)> {
-  shot_on_disk().filter(((name, _)) => name != "frames/.build.json")
+fn all_but_the_record() -> List<DiskEntry> {
+  shot_on_disk().filter(entry => entry.name != "frames/.build.json")
 }
 
 test "done takes frames off the list, and changes nothing but the record" with scenarios {

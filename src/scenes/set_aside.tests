@@ -2,10 +2,10 @@
 import sim
 import server/scenarios { read_file, remove_file, run_command, start_command, write_file }
 import ../main {
-  Condition, approve_retake, files_in_shot, first_approvals, first_pictures, frames_missing,
+  Condition, approve_retake, files_on_disk, first_approvals, first_pictures, frames_missing,
   links_on_disk, make_build_folder, names_in_shot, pictures, printed, record_of, refused,
-  remove_from_shot, set_frames_aside, shot_on_disk, still_to_do, stranded, with_reports, with_shot,
-  with_talking_shot,
+  remove_from_shot, set_frames_aside, shot_on_disk, still_to_do, stopped_by, stranded, with_reports,
+  with_shot, with_talking_shot,
 }
 
 test "a plan says that the frames folder is missing, and leaves it to a build" with scenarios {
@@ -13,10 +13,10 @@ test "a plan says that the frames folder is missing, and leaves it to a build" w
     expect run_command("build cut").exit_code == 0
     links = run_command("links cut")
     set_frames_aside()
-    before = (names_in_shot(), files_in_shot(), links_on_disk())
+    before = (names_in_shot(), files_on_disk(), links_on_disk())
     expect run_command("plan cut") == printed([frames_missing, "Combine: nothing"])
     expect run_command("links cut") == links
-    expect (names_in_shot(), files_in_shot(), links_on_disk()) == before
+    expect (names_in_shot(), files_on_disk(), links_on_disk()) == before
 
     expect run_command("build cut") == printed(["Up to date."])
     expect pictures("A") == first_pictures
@@ -165,8 +165,7 @@ test "a fault in the shot, and then someone's file, is reported before a strande
     set_frames_aside()
     command = each("plan cut", "build cut", "todo cut", "done cut 1 all")
     write_file("cut/frames/mine.png", "painted")
-    expect run_command(command)
-      == refused(2, ["no build made these, so move them away first", "  cut/frames/mine.png"])
+    expect run_command(command) == stopped_by("cut/frames/mine.png")
 
     if each(false, true) { remove_file("cut/frames/mine.png") }
     remove_file("cut/blank.png")

@@ -4,8 +4,8 @@ import io
 import sim
 import server/scenarios { main_host, read_file, remove_file, run_command, write_file }
 import ../main {
-  approve_retake, files_in_shot, printed, refused, shot_on_disk, still_to_do, with_reports,
-  with_shot,
+  approve_retake, files_on_disk, printed, shot_on_disk, still_to_do, stopped_by,
+  try_with_and_without_swaps, with_reports, with_shot,
 }
 
 test "a build doesn't destroy a file that someone saved among the links" with scenarios {
@@ -19,8 +19,7 @@ test "a build doesn't destroy a file that someone saved among the links" with sc
       folder.save(path, "painted")
     })
 
-    expect run_command("build cut")
-      == refused(2, ["no build made these, so move them away first", "  {path}"])
+    expect run_command("build cut") == stopped_by(path)
     expect read_file(path) == "painted"
   })
 }
@@ -37,8 +36,7 @@ test "a link that someone added after the last frame isn't dropped" with scenari
       )
     })
 
-    expect run_command("build cut")
-      == refused(2, ["no build made these, so move them away first", "  cut/frames/A/0006.png"])
+    expect run_command("build cut") == stopped_by("cut/frames/A/0006.png")
   })
 }
 
@@ -46,8 +44,7 @@ test "a frames folder of someone else's isn't taken over, but litter is dropped"
   with_shot(() => {
     write_file("cut/frames/.DS_Store", "")
     write_file("cut/frames/mine.png", "painted")
-    expect run_command("build cut")
-      == refused(2, ["no build made these, so move them away first", "  cut/frames/mine.png"])
+    expect run_command("build cut") == stopped_by("cut/frames/mine.png")
     remove_file("cut/frames/mine.png")
     expect run_command("build cut").exit_code == 0
   })
@@ -84,7 +81,7 @@ test "a stray stops just the commands that it should, and only litter is deleted
     })
 
     stray: Stray = if kind == "file" { as_file } else { :other }
-    stopped = refused(2, ["no build made these, so move them away first", "  cut/{path}"])
+    stopped = stopped_by("cut/{path}")
     for command in ["todo cut", "done cut 1 all"] {
       result = run_command(command)
       if stray is :other { expect result == stopped } else { expect result.exit_code == 0 }
@@ -96,7 +93,7 @@ test "a stray stops just the commands that it should, and only litter is deleted
       if stray is :litter { expect result.exit_code == 0 } else { expect result == stopped }
     }
 
-    expect shot_on_disk().any(((found, _)) => found == path) == (stray is not :litter)
+    expect shot_on_disk().any(entry => entry.name == path) == (stray is not :litter)
   })
 }
 
@@ -117,9 +114,9 @@ test "a build doesn't follow a link from one of its own folders into a batch" wi
       file_details.make_symlink_below(cut, link, target)
     })
 
-    before = files_in_shot()
+    before = files_on_disk()
     expect run_command("build cut").exit_code == 2
-    expect files_in_shot() == before
+    expect files_on_disk() == before
   })
 }
 
@@ -128,8 +125,7 @@ test "a file that was saved in the old folder during a build isn't cleared away"
     expect run_command("build cut").exit_code == 0
     write_file("cut/{each(".frames.new", ".frames.old")}/A/0002.png", "painted")
     path = "cut/.frames.new/A/0002.png"
-    expect run_command("build cut")
-      == refused(2, ["no build made these, so move them away first", "  {path}"])
+    expect run_command("build cut") == stopped_by(path)
     expect read_file(path) == "painted"
   })
 }
@@ -138,8 +134,7 @@ test "a folder that's named like an unfinished save isn't cleared away" with sce
   with_shot(() => {
     path = "cut/.frames.new/.partial-tree-of-fix/1.png"
     write_file(path, "painted")
-    expect run_command("build cut")
-      == refused(2, ["no build made these, so move them away first", "  {path}"])
+    expect run_command("build cut") == stopped_by(path)
   })
 }
 
@@ -154,8 +149,7 @@ test "someone's file in the staging folder is kept, and doesn't stop a report" w
 
 test "a drawing that's saved among the links at any moment of a build is kept" with scenarios {
   with_shot(() => {
-    can_swap = each(true, false)
-    main_host().edit_disk(disk => disk.supports_swaps = can_swap)
+    try_with_and_without_swaps()
     write_file("cut/sheet.txt", "frames 1\nlayer A\n2 for 1")
     expect run_command("build cut").exit_code == 0
     approve_retake()
@@ -172,7 +166,7 @@ test "a drawing that's saved among the links at any moment of a build is kept" w
     if operation == last_operation { expect saved is none }  // So no moment was left out.
     if saved is not none {
       expect run_command("build cut").exit_code == 2
-      expect files_in_shot().values().has("painted")
+      expect files_on_disk().any(file => file.held == "painted".bytes)
     }
   })
 }
@@ -200,7 +194,7 @@ test "a drawing that's saved in the old folder while it's being cleared is kept"
     if operation == last_operation { expect saved is none }  // So no moment was left out.
     if saved is not none {
       expect run_command("build cut").exit_code == 2
-      expect files_in_shot().values().has("painted")
+      expect files_on_disk().any(file => file.held == "painted".bytes)
     }
   })
 }

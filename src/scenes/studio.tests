@@ -1,6 +1,6 @@
 // A model of a studio, written from the spec, and the test that compares builds with it.
 import server/scenarios { remove_file, run_command, write_file }
-import ../main { files_in_shot, frames_listed, links_on_disk, pictures, with_shot }
+import ../main { files_on_disk, frames_after, links_on_disk, pictures, with_shot }
 
 // The shot has two layers, whose drawings are 1 and 2, and 0 stands for a blank.
 pub type Index = Int where 0 <= it <= 1
@@ -120,14 +120,15 @@ test "a build after each event agrees with a model that combines every frame" (e
     var studio = stocked_studio(), film = List<Text>()
     for event in [Event.restack] + events {
       studio.apply(event)
-      (links_before, files_before) = (links_on_disk(), files_in_shot())
+      (links_before, files_before) = (links_on_disk(), files_on_disk())
       result = run_command("build cut")
-      expect files_in_shot() == files_before
+      expect files_on_disk() == files_before
       if studio.wanted() is some(layers) {
         next = List.filled_by(studio.frames.size, at => combine(layers, at))
         numbers = List.filled_by(next.size, at => at + 1)
         expect result.exit_code == 0
-        expect frames_listed(result.stdout) == numbers.filter(n => film.get(n - 1) != next[n - 1])
+        expect frames_after("Combine: ", result.stdout)
+          == numbers.filter(n => film.get(n - 1) != next[n - 1])
         for layer, paints in layers { expect pictures("L{layer}") == paints.join(", ") }
         film = next
       } else {
