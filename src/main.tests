@@ -2,6 +2,7 @@
 // with a file for each subject.
 import file_details
 import io
+import sim
 import system
 import server/scenarios { CommandResult, main_host, run_command, write_file }
 
@@ -217,4 +218,32 @@ pub fn links_on_disk() -> List<DiskEntry> { shot_on_disk().filter(entry => entry
 pub fn try_with_and_without_swaps() {
   can_swap = each(true, false)
   main_host().edit_disk(disk => disk.supports_swaps = can_swap)
+}
+
+// This is more calls to the disk than any swept command makes, and each sweep checks that it is.
+const sweep_limit = 400
+
+// Pauses `work` at each of its file operations in turn, for `interruption` to run. Returns both
+// results. The second is none in the cases where `work` ended first.
+pub fn interrupt_at_every_moment<A, B>(
+  work: concurrent fn() -> A,
+  interruption: concurrent fn() -> B,
+) -> (A, B?) {
+  operation = each(1..=sweep_limit)
+  (result, interrupted) = sim.pause_at_file_operation(operation, 1m, work, _ => interruption())
+  if operation == sweep_limit { expect interrupted is none }  // So no moment was left out.
+  (result, interrupted)
+}
+
+// Runs the command with each of its calls to the disk failing in turn, and with none failing.
+pub fn run_failing_every_call(command: Str) -> CommandResult {
+  call = each(0..=sweep_limit)
+  main_host().edit_disk(disk => disk.failing_calls = [call])
+  result = run_command(command)
+  main_host().edit_disk(disk => {
+    if call == sweep_limit { expect not disk.failing_calls.is_empty() }  // So none was left out.
+    disk.failing_calls = []
+  })
+
+  result
 }

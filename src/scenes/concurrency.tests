@@ -2,7 +2,8 @@
 import sim
 import server/scenarios { check_concurrent, run_command, start_command, write_file }
 import ../main {
-  approve_retake, make_build_folder, remove_from_shot, set_frames_aside, with_reports, with_shot,
+  approve_retake, interrupt_at_every_moment, make_build_folder, remove_from_shot, set_frames_aside,
+  with_reports, with_shot,
 }
 
 test "two commands at once act as if one ran after the other" with scenarios {
@@ -85,17 +86,13 @@ test "todo sees all of a report or none" with scenarios {
 
 test "todo never sees a report that's then taken back" with scenarios {
   with_reports(() => {
-    last_operation = 200
-    operation = each(1..=last_operation)
-    (exit_code, watcher) = sim.pause_at_file_operation(
-      operation,
-      1m,
+    (exit_code, watcher) = interrupt_at_every_moment(
       () => {
         command = start_command("done cut 2 3")
         command.close_output()
         command.wait_for_exit(1m)
       },
-      _ => {
+      () => {
         started = start_command("todo cut")
         _ = started.wait_for_exit(200ms)
         started
@@ -103,7 +100,6 @@ test "todo never sees a report that's then taken back" with scenarios {
     )
 
     expect exit_code == 141
-    if operation == last_operation { expect watcher is none }  // So no moment was left out.
     if watcher is some(asked) {
       expect asked.wait_for_exit(1m) == 0 and asked.stdout().ends_with("Combine: frame 3\n")
     }

@@ -1,8 +1,9 @@
 // Kills, power cuts, failing disks and closed pipes.
 import server/scenarios { check_all_or_nothing, main_host, run_command, start_command, write_file }
 import ../main {
-  approve_retake, first_approvals, main_with_compare, names_in_shot, pictures, printed, still_to_do,
-  try_with_and_without_swaps, with_reports, with_shot, with_shot_and_program,
+  approve_retake, first_approvals, main_with_compare, names_in_shot, pictures, printed,
+  run_failing_every_call, still_to_do, try_with_and_without_swaps, with_reports, with_shot,
+  with_shot_and_program,
 }
 
 // `plan` shows the state, since it reads the record and checks every link against it.
@@ -39,15 +40,7 @@ test "whichever call to the disk fails, a build leaves whole frames to combine" 
     expect run_command("build cut").exit_code == 0
     approve_retake()
 
-    last_call = 400
-    call = each(0..=last_call)
-    main_host().edit_disk(disk => disk.failing_calls = [call])
-    exit_code = run_command("build cut").exit_code
-    main_host().edit_disk(disk => {
-      if call == last_call { expect not disk.failing_calls.is_empty() }  // So none was left out.
-      disk.failing_calls = []
-    })
-
+    exit_code = run_failing_every_call("build cut").exit_code
     expect names_in_shot().words().has("frames")
     expect (exit_code, pictures("A")) is (0 | 2, "mouth wide, mouth wide")
       | (2, "mouth open, mouth open")
@@ -111,15 +104,7 @@ test "whatever stops a report, the next build clears up after it" with scenarios
 test "whichever call to the disk fails, done records and prints only if it succeeds"
     with scenarios {
   with_reports(() => {
-    last_call = 150
-    call = each(0..=last_call)
-    main_host().edit_disk(disk => disk.failing_calls = [call])
-    result = run_command("done cut 2 3")
-    main_host().edit_disk(disk => {
-      if call == last_call { expect not disk.failing_calls.is_empty() }  // So none was left out.
-      disk.failing_calls = []
-    })
-
+    result = run_failing_every_call("done cut 2 3")
     if result.exit_code == 0 {
       expect (result.stdout, still_to_do()) == ("Recorded: frame 3\n", "Combine: nothing")
     } else {

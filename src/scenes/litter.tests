@@ -1,9 +1,8 @@
 // What file browsers leave behind stops nothing, and may be dropped.
-import sim
 import server/scenarios { CommandResult, read_file, run_command, write_file }
 import ../main {
-  approve_retake, first_approvals, names_in_shot, printed, remove_from_shot, stopped_by,
-  try_with_and_without_swaps, with_shot, with_talking_shot,
+  approve_retake, first_approvals, interrupt_at_every_moment, names_in_shot, printed,
+  remove_from_shot, stopped_by, try_with_and_without_swaps, with_shot, with_talking_shot,
 }
 
 test "litter is dropped from any folder of links" with scenarios {
@@ -96,16 +95,8 @@ test "litter that's left at any moment of a build doesn't stop it" with scenario
     approve_retake()
 
     path = "cut/{each("frames", ".frames.new", ".frames.new/A")}/Thumbs.db"
-    last_operation = 200
-    operation = each(1..=last_operation)
-    (result, left) = sim.pause_at_file_operation(
-      operation,
-      1m,
-      () => run_command("build cut"),
-      _ => write_file(path, "icons"),
-    )
-
-    if operation == last_operation { expect left is none }  // So no moment was left out.
+    (result, _) =
+      interrupt_at_every_moment(() => run_command("build cut"), () => write_file(path, "icons"))
     expect (result.exit_code, result.stderr) == (0, "")
   })
 }

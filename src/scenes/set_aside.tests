@@ -1,11 +1,10 @@
 // The last build is in .frames.old, as a crash leaves it on a disk that can't swap folders.
-import sim
 import server/scenarios { read_file, remove_file, run_command, start_command, write_file }
 import ../main {
   Condition, approve_retake, files_on_disk, first_approvals, first_pictures, frames_missing,
-  links_on_disk, make_build_folder, names_in_shot, pictures, printed, record_of, refused,
-  remove_from_shot, set_frames_aside, shot_on_disk, still_to_do, stopped_by, stranded, with_reports,
-  with_shot, with_talking_shot,
+  interrupt_at_every_moment, links_on_disk, make_build_folder, names_in_shot, pictures, printed,
+  record_of, refused, remove_from_shot, set_frames_aside, shot_on_disk, still_to_do, stopped_by,
+  stranded, with_reports, with_shot, with_talking_shot,
 }
 
 test "a plan says that the frames folder is missing, and leaves it to a build" with scenarios {
@@ -177,16 +176,11 @@ test "a fault in the shot, and then someone's file, is reported before a strande
 test "no report is lost if a killed build's frames folder is made again by hand" with scenarios {
   with_reports(() => {
     approve_retake()
-    last_operation = 400
-    operation = each(1..=last_operation)
-    (_, killed) = sim.pause_at_file_operation(
-      operation,
-      1m,
+    _ = interrupt_at_every_moment(
       () => start_command("build cut").wait_for_exit(1m),
-      _ => scenarios.kill(),
+      () => scenarios.kill(),
     )
 
-    if operation == last_operation { expect killed is none }  // So no moment was left out.
     make_build_folder("frames", :empty)
     write_file("cut/approved.txt", first_approvals)
     if run_command("build cut") == refused(2, [stranded]) {

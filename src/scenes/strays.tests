@@ -1,11 +1,10 @@
 // Someone's file, link or folder among the links stops a build, and is never lost.
 import file_details
 import io
-import sim
 import server/scenarios { main_host, read_file, remove_file, run_command, write_file }
 import ../main {
-  approve_retake, files_on_disk, printed, shot_on_disk, still_to_do, stopped_by,
-  try_with_and_without_swaps, with_reports, with_shot,
+  approve_retake, files_on_disk, interrupt_at_every_moment, printed, shot_on_disk, still_to_do,
+  stopped_by, try_with_and_without_swaps, with_reports, with_shot,
 }
 
 test "a build doesn't destroy a file that someone saved among the links" with scenarios {
@@ -154,16 +153,11 @@ test "a drawing that's saved among the links at any moment of a build is kept" w
     expect run_command("build cut").exit_code == 0
     approve_retake()
 
-    last_operation = 400
-    operation = each(1..=last_operation)
-    (_, saved) = sim.pause_at_file_operation(
-      operation,
-      1m,
+    (_, saved) = interrupt_at_every_moment(
       () => run_command("build cut"),
-      _ => write_file("cut/frames/A/0002.png", "painted"),
+      () => write_file("cut/frames/A/0002.png", "painted"),
     )
 
-    if operation == last_operation { expect saved is none }  // So no moment was left out.
     if saved is not none {
       expect run_command("build cut").exit_code == 2
       expect files_on_disk().any(file => file.held == "painted".bytes)
@@ -179,19 +173,14 @@ test "a drawing that's saved in the old folder while it's being cleared is kept"
     approve_retake()
 
     path = "cut/.frames.new/{each("new.png", "A/new.png", "A/0001.png")}"
-    last_operation = 400
-    operation = each(1..=last_operation)
-    (_, saved) = sim.pause_at_file_operation(
-      operation,
-      1m,
+    (_, saved) = interrupt_at_every_moment(
       () => run_command("build cut"),
-      _ => {
+      () => {
         main_host().run_function(() => io.Folder.open_to_edit(".").remove(path))
         write_file(path, "painted")
       },
     )
 
-    if operation == last_operation { expect saved is none }  // So no moment was left out.
     if saved is not none {
       expect run_command("build cut").exit_code == 2
       expect files_on_disk().any(file => file.held == "painted".bytes)
