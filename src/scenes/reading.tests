@@ -1,7 +1,7 @@
 // Reading a shot's files: its links, what blocks it, and mistakes.
 import io
 import server/scenarios { main_host, remove_file, run_command, write_file }
-import ../main { printed, refused, with_shot }
+import ../main { printed, refused, remove_from_shot, with_shot }
 
 test "there's a link for every frame of every layer" with scenarios {
   with_shot(() => {
@@ -67,5 +67,21 @@ test "a mistake is reported with its file and line" with scenarios {
     expect run_command("links cut") == refused(2, ["cut/sheet.txt: the sheet has no layers"])
     expect run_command("links other") == refused(2, ["other: no such file or folder"])
     expect run_command("").exit_code == 2
+  })
+}
+
+test "a fault in the shot is reported before one in the frames folder" with scenarios {
+  with_shot(() => {
+    write_file("cut/sheet.txt", "frames 1\nlayer A\nblank for 1")
+    remove_from_shot("batches")
+    expect run_command("build cut").exit_code == 0
+    command = each("plan cut", "build cut", "todo cut", "done cut 1 all")
+    at_fault = each("blank.png", "sheet.txt", "batches")
+    write_file("cut/{at_fault}", "")
+    alone = run_command(command)
+    expect alone.exit_code != 0 and alone.stderr.contains(at_fault)
+
+    write_file("cut/frames/{each("mine.png", ".build.json")}", "")
+    expect run_command(command) == alone
   })
 }

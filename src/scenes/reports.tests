@@ -130,6 +130,83 @@ test "reports outlast a retake that's withdrawn, and holds can be copied" with s
   })
 }
 
+test "reports outlast a new order of layers, but not a cut that's then put back" with scenarios {
+  with_shot(() => {
+    mouth = "layer A\nblank for 1\nrepeat for 7\nrepeat 2 times\n01 for 1\nend\n02 for 1\nend\n"
+    spark = "layer B\nblank for 6\nspark for 2\n"
+    top = "frames 8\nformat tga\nlayer BG\nsky for 8\n"
+    approved = "first BG sky\nfirst A 01..02\nfirst B spark\n"
+    write_file("cut/sheet.txt", "{top}{mouth}{spark}")
+    write_file("cut/approved.txt", approved)
+    write_file("cut/blank.tga", "clear\n")
+    write_file("cut/batches/first/BG/sky.tga", "sky\n")
+    write_file("cut/batches/first/A/01.tga", "shut\n")
+    write_file("cut/batches/first/A/02.tga", "open\n")
+    write_file("cut/batches/first/B/spark.tga", "spark\n")
+    expect run_command("build cut") == printed([
+      "layer BG, frames 1-8: add batches/first/BG/sky.tga",
+      "layer A, frame 1: add blank.tga",
+      "layer A, frames 2-3, 5-6, 8: add batches/first/A/01.tga",
+      "layer A, frames 4, 7: add batches/first/A/02.tga",
+      "layer B, frames 1-6: add blank.tga",
+      "layer B, frames 7-8: add batches/first/B/spark.tga",
+      "Combine: frames 1-8",
+      "Made build 1.",
+    ])
+    expect run_command("done cut 1 all") == printed(["Recorded: frames 1-8"])
+
+    write_file("cut/sheet.txt", "{top}{spark}{mouth}")
+    write_file("cut/approved.txt", "{approved}again A 02\n")
+    write_file("cut/batches/again/A/02.tga", "open\n")
+    expect run_command("build cut") == printed([
+      "layer A, frames 4, 7: batches/again/A/02.tga replaces batches/first/A/02.tga",
+      "the layers are in a new order: BG, B, A",
+      "Combine: frames 7-8",
+      "Made build 2.",
+    ])
+
+    write_file("cut/blank.tga", "wider\n")
+    expect run_command("plan cut") == printed([
+      "layer B, frames 1-6: blank.tga was edited",
+      "layer A, frame 1: blank.tga was edited",
+      "Combine: frames 1-6",
+    ])
+
+    write_file("cut/blank.tga", "clear\n")
+    write_file("cut/sheet.txt", top.replace("8", "5") + mouth.replace("for 7", "for 4"))
+    expect run_command("build cut") == printed([
+      "Note: approved.txt:3: no frame uses B spark",
+      "layer BG, frames 6-8: remove batches/first/BG/sky.tga",
+      "layer A, frames 6, 8: remove batches/first/A/01.tga",
+      "layer A, frame 7: remove batches/again/A/02.tga",
+      "layer B, frames 1-6: remove blank.tga",
+      "layer B, frames 7-8: remove batches/first/B/spark.tga",
+      "Combine: nothing",
+      "Discard: frames 6-8",
+      "Made build 3.",
+    ])
+
+    write_file("cut/sheet.txt", "{top}{mouth}{spark}")
+    expect run_command("build cut") == printed([
+      "layer BG, frames 6-8: add batches/first/BG/sky.tga",
+      "layer A, frames 6, 8: add batches/first/A/01.tga",
+      "layer A, frame 7: add batches/again/A/02.tga",
+      "layer B, frames 1-6: add blank.tga",
+      "layer B, frames 7-8: add batches/first/B/spark.tga",
+      "Combine: frames 6-8",
+      "Made build 4.",
+    ])
+    expect run_command("todo cut --copy")
+      == printed(["Build 4 ends at frame 8.", "Combine: frames 7-8", "Copy frame 2 to frame 6"])
+
+    write_file("cut/batches/again/A/02.tga", "")
+    expect run_command("todo cut") == refused(1, [
+      "the shot is blocked",
+      "  layer A, frames 4, 7: batches/again/A/02.tga is missing or empty",
+    ])
+  })
+}
+
 test "the records don't depend on redo.txt, and go with the frames folder" with scenarios {
   with_shot(() => {
     expect run_command("build cut").exit_code == 0

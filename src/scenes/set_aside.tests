@@ -173,6 +173,20 @@ test "a fault in the shot, and then someone's file, is reported before a strande
   })
 }
 
+test "beside a stranded build, only plan and build name a hidden file" with scenarios {
+  with_shot(() => {
+    expect run_command("build cut").exit_code == 0
+    set_frames_aside()
+    swap_file = "cut/frames/.redo.txt.swp"
+    write_file(swap_file, "unsaved")
+
+    before = shot_on_disk()
+    expect run_command(each("plan cut", "build cut")) == stopped_by(swap_file)
+    expect run_command(each("todo cut", "done cut 1 all")) == refused(2, [stranded])
+    expect shot_on_disk() == before
+  })
+}
+
 test "no report is lost if a killed build's frames folder is made again by hand" with scenarios {
   with_reports(() => {
     approve_retake()
