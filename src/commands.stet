@@ -2,7 +2,8 @@
 // return the lines to print.
 import io
 import ./arguments
-import ./frames { Build, Built }
+import ./builds { Build, Built }
+import ./frames
 import ./output
 import ./plans { Plan }
 import ./progress

@@ -2,12 +2,12 @@
 import file_details
 import file_trees
 import io
-import json { Json }
+import json
 import system
+import ./builds { BrokenLink, Build, Built }
 import ./layout { frames_folder }
 import ./names { Name }
 import ./plans { Plan, Track }
-import ./redo { Look }
 
 const record_file = ".build.json"
 
@@ -22,34 +22,6 @@ const aside_folder = ".frames.old"
 
 // Where an old link is checked before it's removed. Nobody saves under this name.
 const dropped_link = ".frames.new/.dropped"
-
-// There's a mark for each frame, unless the build was made before there were any.
-pub data Build { number: Int, plan: Plan, marks: List<Mark> = [] }
-Build is Json { is_saved = true }
-
-// What's known about the combining of one frame.
-pub data Mark {
-  changed_in: Int,         // the latest build that listed it, or a frame that was alike to it
-  combined: Look? = none,  // its record, which is how it looked in the build that it matches
-}
-
-// `at` is 0 for frame 1. A build with no marks counts as having listed every frame.
-pub fn Build.mark(self, at: Size) -> Mark { @marks.get(at) else Mark { changed_in: @number } }
-
-// A link that the last build made, and that has since been removed or pointed elsewhere.
-pub data BrokenLink { name: Text, frame: Int }
-
-// What's in the frames folder.
-pub data Built {
-  last: Build?,
-  broken: List<BrokenLink> = [],
-  log: List<u8> = [],
-  is_set_aside: Bool = false,  // the folder is missing, and this is what's in .frames.old
-}
-
-pub fn Built.is_up_to_date(self, plan: Plan) -> Bool {
-  not @is_set_aside and @last?.plan == plan and @broken.is_empty()
-}
 
 // Things in the frames folder that no build made, and that a build would destroy.
 pub data Strangers { paths: List<Text> }

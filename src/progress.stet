@@ -1,5 +1,5 @@
 // Keeps track of which frames have been combined, and of which reports can be trusted.
-import ./frames { Build, Built, Mark }
+import ./builds { Build, Built, Mark }
 import ./plans { Plan }
 import ./ranges { Ranges }
 import ./redo

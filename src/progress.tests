@@ -1,4 +1,4 @@
-import ./frames { BrokenLink }
+import ./builds { BrokenLink }
 import ./samples { plan_of }
 
 fn first_build(plan: Plan) -> Build { next_build(Built { last: none }, plan) }

@@ -1,7 +1,7 @@
 // Words what the command tells its user.
 import ./approvals { Approval, approved_batch }
+import ./builds { Build, Built }
 import ./changes
-import ./frames { Build, Built }
 import ./layout
 import ./names { Name }
 import ./plans { Delivery, Inventory, Plan }
