@@ -5,23 +5,9 @@ import io
 import json
 import system
 import ./builds { BrokenLink, Build, Built }
-import ./layout { frames_folder }
+import ./layout { aside_folder, dropped_link, frames_folder, log_file, record_file, staging_folder }
 import ./names { Name }
 import ./plans { Plan, Track }
-
-const record_file = ".build.json"
-
-// Each build adds its frames to combine, so that the list outlives the terminal and the next build.
-const log_file = "redo.txt"
-
-// A new build is made here. It's beside the frames folder, so the same links work in both.
-const staging_folder = ".frames.new"
-
-// Where the last build waits between two renames, on a disk that can't swap folders.
-const aside_folder = ".frames.old"
-
-// Where an old link is checked before it's removed. Nobody saves under this name.
-const dropped_link = ".frames.new/.dropped"
 
 // Things in the frames folder that no build made, and that a build would destroy.
 pub data Strangers { paths: List<Text> }
@@ -455,14 +441,14 @@ fn clear_staging(shot: io.Folder) {
     if shot.remove_folder_if_empty(staging_folder) { return }
 
     // This names any file that has just been saved. Fresh litter only takes another pass.
-    remaining = list_leftovers(shot, staging_folder)
+    remaining = list_leftovers(shot)
     if not remaining.any(is_litter) { fail shot.error(staging_folder, :not_empty) }
   }
 }
 
 fn remove_leftovers(shot: io.Folder) {
   // Backward, so that a folder comes after what's in it.
-  for entry in reverse list_leftovers(shot, staging_folder) {
+  for entry in reverse list_leftovers(shot) {
     path = "{staging_folder}/{entry.name}"
 
     // So the claim on removals sees the name that was found to be disposable.
@@ -492,9 +478,12 @@ fn drop_link(shot: io.Folder, path: Str) {
   }
 }
 
-// Lists everything in a folder of links, and fails if any of it may be someone's work.
-fn list_leftovers(shot: io.Folder, name: Str) -> List<io.Entry> {
-  claim before io.Folder.subfolder(parent, path) { parent.name == shot.name and path == name }
+// Lists everything in .frames.new, and fails if any of it may be someone's work.
+fn list_leftovers(shot: io.Folder) -> List<io.Entry> {
+  claim before io.Folder.subfolder(parent, path) {
+    parent.name == shot.name and path == ".frames.new"
+  }
+
   claim if succeeds {
     any io.Folder.walk(walked, below) returned entries {
       below == ""
@@ -511,7 +500,7 @@ fn list_leftovers(shot: io.Folder, name: Str) -> List<io.Entry> {
     any io.Folder.walk returned entries { entries.any(may_be_work) }
   }
 
-  folder = shot.subfolder(name)
+  folder = shot.subfolder(staging_folder)
   found = folder.walk(enter: _ => true)
   paths = found.filter(may_be_work).map(entry => folder.name_of(entry.name))
   if not paths.is_empty() { fail Strangers { paths } }
@@ -522,7 +511,7 @@ fn may_be_work(entry: io.Entry) -> Bool {
   claim result == (entry.stat.kind is :file and not is_disposable(entry.name))
 
   is_unfinished = file_trees.is_unfinished(entry.name) and not entry.name.has('/')
-  is_ours = entry.name is frames.record_file | frames.log_file or is_unfinished
+  is_ours = entry.name is layout.record_file | layout.log_file or is_unfinished
   entry.stat.kind is :file and not is_ours and not is_litter(entry)
 }
 

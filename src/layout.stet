@@ -7,6 +7,22 @@ pub const approvals_file = "approved.txt"
 pub const batches_folder = "batches"
 pub const frames_folder = "frames"
 
+// The record, in a folder of links. It holds the build that made them, and the reports on it.
+pub const record_file = ".build.json"
+
+// Beside the record. Each build adds its frames to combine, so that the list outlives the terminal
+// and the next build.
+pub const log_file = "redo.txt"
+
+// A new build is made here. It's beside the frames folder, so the same links work in both.
+pub const staging_folder = ".frames.new"
+
+// Where the last build waits between two renames, on a disk that can't swap folders.
+pub const aside_folder = ".frames.old"
+
+// Where an old link is checked before it's removed. Nobody saves under this name.
+pub const dropped_link = ".frames.new/.dropped"
+
 pub fn blank_path(format: Name) -> Text {
   claim result == blank_file(format)
 

@@ -71,7 +71,7 @@ claim before io.Folder.rename(top, from, to, _, into) {
 
 // If a crash left someone's file under that name, it's found before anything is moved over it.
 claim before io.Folder.rename(_, _, to) {
-  to != ".frames.new/.dropped" or last frames.list_leftovers(_, ".frames.new") returned _
+  to != ".frames.new/.dropped" or last frames.list_leftovers returned _
 }
 
 // The only copy of a shot's records is never cleared away. The folder that was set aside is put
@@ -101,7 +101,7 @@ claim before io.Folder.remove(top, path) {
     }
 }
 
-claim before frames.list_leftovers(top, _) { is_shot(top) }
+claim before frames.list_leftovers(top) { is_shot(top) }
 
 // A build that's in is never reported again, so its frames to combine have to be out before then.
 claim before frames.install(_, _, _) {
