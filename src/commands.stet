@@ -9,6 +9,7 @@ import ./plans { Plan }
 import ./progress
 import ./report
 import ./shot
+import ./strays { HiddenFiles, Strays }
 
 const up_to_date = "Up to date."
 const frames_missing = "frames is missing, and a build will put it back"
@@ -181,7 +182,7 @@ pub fn done(path: Path, build_word: Str, frame_words: [Text]) {
 
   // If a build was cut short, a power cut could still undo it and take the report along. Someone's
   // file among its leftovers is for the next build to point out.
-  frames.tidy(folder) catch frames.Strangers(_) {}
+  frames.tidy(folder) catch Strays(_) {}
 
   // A failure records nothing, even if it comes after the new record is in place.
   {
@@ -195,7 +196,7 @@ pub fn done(path: Path, build_word: Str, frame_words: [Text]) {
 
 // Looks at the last build without keeping `done` or `build` waiting. Call this before reading the
 // shot, since a plan from before that build would seem to undo it.
-fn peek(folder: io.Folder, hidden: frames.HiddenFiles) -> Built {
+fn peek(folder: io.Folder, hidden: HiddenFiles) -> Built {
   claim if succeeds { frames.was_found(result) }
 
   frames.peek(folder, hidden) catch trouble {

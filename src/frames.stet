@@ -8,17 +8,13 @@ import ./builds { BrokenLink, Build, Built }
 import ./layout { aside_folder, dropped_link, frames_folder, log_file, record_file, staging_folder }
 import ./names { Name }
 import ./plans { Plan, Track }
+import ./strays { HiddenFiles, Strays, is_litter }
 
-// Things in the frames folder that no build made, and that a build would destroy.
-pub data Strangers { paths: List<Text> }
 pub data BadRecord { path: Text, reason: Text }
 
 // The only record is in .frames.old, and a frames folder that has none keeps it from being put
 // back.
 pub data Stranded {}
-
-// Whether a stray file whose name starts with a dot, such as an editor's swap file, is a stranger.
-pub type HiddenFiles = refuse_hidden | ignore_hidden
 
 // The last build's folder and its record, as they were at one moment. No command changes a link in
 // place, so the folder's links stay as they were for as long as it keeps its name.
@@ -147,7 +143,7 @@ pub fn inspect(shot: io.Folder, snapshot: Snapshot?, hidden: HiddenFiles) -> Bui
   taken = snapshot else return Built { last: none }
   is_set_aside = taken.is_set_aside
   last = taken.build()
-  refuse_strangers(taken.folder, last, hidden)
+  refuse_strays(taken.folder, last, hidden)
   if last is none and has_record(shot, aside_folder) { fail Stranded {} }
 
   build = last else return Built { last: none, is_set_aside }
@@ -199,7 +195,7 @@ fn Snapshot.build(self) -> Build? {
   build
 }
 
-fn refuse_strangers(folder: io.Folder, last: Build?, hidden: HiddenFiles) {
+fn refuse_strays(folder: io.Folder, last: Build?, hidden: HiddenFiles) {
   var made = Map<Text, system.FileKind>()
   if last is some(build) {
     made[record_file] = :file
@@ -212,27 +208,13 @@ fn refuse_strangers(folder: io.Folder, last: Build?, hidden: HiddenFiles) {
 
   var paths = List<Text>()
   for entry in folder.walk(enter: name => made.get(name) == :folder) {
-    is_ignored = is_litter(entry) or (hidden is :ignore_hidden and is_hidden_file(entry))
-    if made.get(entry.name) != entry.stat.kind and not is_ignored {
+    if made.get(entry.name) != entry.stat.kind and not strays.is_ignored(entry, hidden) {
       paths.push(folder.name_of(entry.name))
     }
   }
 
-  if not paths.is_empty() { fail Strangers { paths } }
+  if not paths.is_empty() { fail Strays { paths } }
 }
-
-// File browsers leave these behind, and nobody will miss them.
-fn is_litter(entry: io.Entry) -> Bool {
-  name = last_name(entry.name)
-  entry.stat.kind is :file
-    and (name is ".DS_Store" | "Thumbs.db" | "desktop.ini" or name.starts_with("._"))
-}
-
-fn is_hidden_file(entry: io.Entry) -> Bool {
-  entry.stat.kind is :file and last_name(entry.name).starts_with(".")
-}
-
-fn last_name(path: Str) -> Str { path.split('/').list().last() else path }
 
 fn broken_links(folder: io.Folder, plan: Plan) -> List<BrokenLink> {
   // A frame is left out only if each of its links was read, and leads to the right picture.
@@ -397,7 +379,7 @@ pub fn rewrite_record(shot: io.Folder, build: Build) {
     any io.Folder.rename(_, _, to) returned _ { to == "frames/.build.json" }
   }
 
-  // A save that's cut short leaves a file behind, which would be a stranger in the frames folder.
+  // A save that's cut short leaves a file behind, which would be a stray in the frames folder.
   draft = "{staging_folder}/{record_file}"
   record = "{frames_folder}/{record_file}"
   shot.make_folders(staging_folder, durable: false)
@@ -496,14 +478,14 @@ fn list_leftovers(shot: io.Folder) -> List<io.Entry> {
     every entry in result { entry.stat.kind is not :file or is_disposable(entry.name) }
   }
 
-  claim if fails Strangers(_) {
+  claim if fails Strays(_) {
     any io.Folder.walk returned entries { entries.any(may_be_work) }
   }
 
   folder = shot.subfolder(staging_folder)
   found = folder.walk(enter: _ => true)
   paths = found.filter(may_be_work).map(entry => folder.name_of(entry.name))
-  if not paths.is_empty() { fail Strangers { paths } }
+  if not paths.is_empty() { fail Strays { paths } }
   found
 }
 

@@ -9,6 +9,7 @@ import ./commands
 import ./frames
 import ./output
 import ./shot
+import ./strays
 
 // Builds a numbered link for every frame of every layer of a shot, from its timing sheet and its
 // approved drawings, and keeps track of the frames that have been combined.
@@ -203,9 +204,9 @@ fn main() -> u8 {
         place = if bad.mistake.line is some(line) { "{bad.path}:{line}" } else { bad.path }
         complain(exit_trouble, "{place}: {bad.mistake.message}")
       }
-      frames.Strangers(strangers) => complain(
+      strays.Strays(found) => complain(
         exit_trouble,
-        "no build made these, so move them away first\n  {strangers.paths.join("\n  ")}",
+        "no build made these, so move them away first\n  {found.paths.join("\n  ")}",
       )
       frames.BadRecord(bad) => complain(
         exit_trouble,
