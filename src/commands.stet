@@ -4,6 +4,7 @@ import io
 import ./arguments
 import ./builds { Build, Built }
 import ./frames
+import ./leftovers
 import ./output
 import ./plans { Plan }
 import ./progress
@@ -98,7 +99,7 @@ pub fn build(path: Path) {
   current = shot.read(folder)
   (plan, notices) = (current.plan, current.notices(folder))
   built = frames.inspect(folder, frames.take_snapshot(folder), :refuse_hidden)
-  frames.tidy(folder)
+  leftovers.tidy(folder)
   if built.is_up_to_date(plan) { return output.print(notices + [up_to_date]) }
 
   next = progress.next_build(built, plan)
@@ -182,7 +183,7 @@ pub fn done(path: Path, build_word: Str, frame_words: [Text]) {
 
   // If a build was cut short, a power cut could still undo it and take the report along. Someone's
   // file among its leftovers is for the next build to point out.
-  frames.tidy(folder) catch Strays(_) {}
+  leftovers.tidy(folder) catch Strays(_) {}
 
   // A failure records nothing, even if it comes after the new record is in place.
   {

@@ -1,14 +1,14 @@
 // The frames folder: reading the last build from it, and replacing it whole.
 import file_details
-import file_trees
 import io
 import json
 import system
 import ./builds { BrokenLink, Build, Built }
-import ./layout { aside_folder, dropped_link, frames_folder, log_file, record_file, staging_folder }
+import ./layout { aside_folder, frames_folder, log_file, record_file, staging_folder }
+import ./leftovers
 import ./names { Name }
 import ./plans { Plan, Track }
-import ./strays { HiddenFiles, Strays, is_litter }
+import ./strays { HiddenFiles, Strays }
 
 pub data BadRecord { path: Text, reason: Text }
 
@@ -151,7 +151,7 @@ pub fn inspect(shot: io.Folder, snapshot: Snapshot?, hidden: HiddenFiles) -> Bui
   Built { last: build, broken: broken_links(taken.folder, build.plan), log, is_set_aside }
 }
 
-fn has_record(shot: io.Folder, name: Str) -> Bool { shot.exists("{name}/{record_file}") }
+pub fn has_record(shot: io.Folder, name: Str) -> Bool { shot.exists("{name}/{record_file}") }
 
 // Each of the plan's links was read in the frames folder itself, and led to the right picture.
 pub spec fn has_every_link(plan: Plan) -> Bool {
@@ -269,7 +269,7 @@ spec fn was_broken(track: Track, at: Int, format: Name) -> Bool {
 }
 
 // Replaces the frames folder, whole or not at all. The caller has to hold the shot's lock, and to
-// have called `tidy`.
+// have called `leftovers.tidy`.
 pub fn install(shot: io.Folder, build: Build, log: [u8]) {
   claim before stage(_, staged, saved) { staged == build and saved == log }
 
@@ -296,7 +296,7 @@ pub fn install(shot: io.Folder, build: Build, log: [u8]) {
     }
   }
 
-  tidy(shot)
+  leftovers.tidy(shot)
 }
 
 fn swap_by_renames(shot: io.Folder) {
@@ -365,7 +365,7 @@ spec fn is_link_for(track: Track, at: Int, format: Name, link: Str, target: Str)
 }
 
 // Replaces the record of the build that's in place, whole or not at all. The caller has to hold the
-// shot's lock, and to have called `tidy`.
+// shot's lock, and to have called `leftovers.tidy`.
 pub fn rewrite_record(shot: io.Folder, build: Build) {
   // The new record is made with the permissions of the one that it replaces.
   claim before io.Folder.rename(_, from, to) {
@@ -383,7 +383,7 @@ pub fn rewrite_record(shot: io.Folder, build: Build) {
   draft = "{staging_folder}/{record_file}"
   record = "{frames_folder}/{record_file}"
   shot.make_folders(staging_folder, durable: false)
-  shot.remove(draft, durable: false)  // `tidy` leaves an old one, if someone's file is beside it.
+  leftovers.remove_old_draft(shot)
   shot.stage(record, json.encode(build), at: draft, durable: false)
 
   // `stage` keeps the group, but may narrow the mode, as it does for a user outside that group.
@@ -391,124 +391,10 @@ pub fn rewrite_record(shot: io.Folder, build: Build) {
   if mode_of(shot, draft) != mode { file_details.set_metadata(shot, draft, mode) }
 
   shot.rename(draft, record)
-  _ = shot.remove_folder_if_empty(staging_folder, durable: false)
+  leftovers.remove_staging_if_empty(shot)
 }
 
 fn mode_of(shot: io.Folder, path: Str) -> Int {
   details = file_details.metadata_in(shot, path) else fail shot.error(path, :missing)
   details.mode & 0o7777  // These are all the bits that chmod sets.
-}
-
-// Clears up after a build, even one that was cut short, and makes sure that the frames folder will
-// survive a power cut. The caller has to hold the shot's lock.
-pub fn tidy(shot: io.Folder) {
-  shot.sync()
-  clear_staging(shot)
-  if not shot.exists(aside_folder) or not shot.exists(frames_folder) { return }
-  if has_record(shot, aside_folder) and not has_record(shot, frames_folder) { fail Stranded {} }
-
-  // It's renamed first, so that a half-removed folder is never taken for the last build.
-  shot.rename(aside_folder, staging_folder)
-  clear_staging(shot)
-}
-
-// This may be the old frames folder. Someone may have saved a file in it since `inspect`, and a
-// program that has it open still can.
-fn clear_staging(shot: io.Folder) {
-  // An empty one can go without being listed, which another user's umask may not allow.
-  if not shot.exists(staging_folder) or shot.remove_folder_if_empty(staging_folder) { return }
-
-  loop {
-    remove_leftovers(shot)
-    if shot.remove_folder_if_empty(staging_folder) { return }
-
-    // This names any file that has just been saved. Fresh litter only takes another pass.
-    remaining = list_leftovers(shot)
-    if not remaining.any(is_litter) { fail shot.error(staging_folder, :not_empty) }
-  }
-}
-
-fn remove_leftovers(shot: io.Folder) {
-  // Backward, so that a folder comes after what's in it.
-  for entry in reverse list_leftovers(shot) {
-    path = "{staging_folder}/{entry.name}"
-
-    // So the claim on removals sees the name that was found to be disposable.
-    proof staged_name_reads_back(path, entry.name)
-    match entry.stat.kind {
-      :folder => _ = shot.remove_folder_if_empty(path, durable: false)
-      :file => shot.remove(path, durable: false)
-      else => drop_link(shot, path)
-    }
-  }
-}
-
-proof fn staged_name_reads_back(path: Str, name: Str) {
-  require path == ".frames.new/" + name
-
-  claim path.strip_prefix(".frames.new/") is some(rest) and rest == name
-}
-
-// A save can replace a link between any check and its removal, so it's moved before it's checked.
-fn drop_link(shot: io.Folder, path: Str) {
-  shot.rename(path, dropped_link, durable: false) catch io.Error { reason: :missing, .. } { return }
-  moved = shot.stat(dropped_link) else return
-  if moved.kind is :file {
-    shot.rename_new(dropped_link, path)
-  } else {
-    shot.remove(dropped_link, durable: false)
-  }
-}
-
-// Lists everything in .frames.new, and fails if any of it may be someone's work.
-fn list_leftovers(shot: io.Folder) -> List<io.Entry> {
-  claim before io.Folder.subfolder(parent, path) {
-    parent.name == shot.name and path == ".frames.new"
-  }
-
-  claim if succeeds {
-    any io.Folder.walk(walked, below) returned entries {
-      below == ""
-        and (any io.Folder.subfolder returned opened { opened.name == walked.name })
-        and result == entries
-    }
-  }
-
-  claim if succeeds {
-    every entry in result { entry.stat.kind is not :file or is_disposable(entry.name) }
-  }
-
-  claim if fails Strays(_) {
-    any io.Folder.walk returned entries { entries.any(may_be_work) }
-  }
-
-  folder = shot.subfolder(staging_folder)
-  found = folder.walk(enter: _ => true)
-  paths = found.filter(may_be_work).map(entry => folder.name_of(entry.name))
-  if not paths.is_empty() { fail Strays { paths } }
-  found
-}
-
-fn may_be_work(entry: io.Entry) -> Bool {
-  claim result == (entry.stat.kind is :file and not is_disposable(entry.name))
-
-  is_unfinished = file_trees.is_unfinished(entry.name) and not entry.name.has('/')
-  is_ours = entry.name is layout.record_file | layout.log_file or is_unfinished
-  entry.stat.kind is :file and not is_ours and not is_litter(entry)
-}
-
-// The only files that a build ever deletes.
-pub spec fn is_disposable(path: Str) -> Bool {
-  opaque
-
-  // Someone's file may be under that name, after being taken for a link.
-  claim if result { path != ".dropped" }
-
-  path is ".build.json" | "redo.txt"
-    or (file_trees.is_unfinished(path) and not path.has('/'))
-    or (path.parts('/').last() is some(name)
-      and (name == ".DS_Store"
-        or name == "Thumbs.db"
-        or name == "desktop.ini"
-        or name.starts_with("._")))
 }

@@ -7,6 +7,7 @@ import io
 import ./arguments
 import ./commands
 import ./frames
+import ./leftovers
 import ./output
 import ./shot
 import ./strays
@@ -72,7 +73,7 @@ claim before io.Folder.rename(top, from, to, _, into) {
 
 // If a crash left someone's file under that name, it's found before anything is moved over it.
 claim before io.Folder.rename(_, _, to) {
-  to != ".frames.new/.dropped" or last frames.list_leftovers returned _
+  to != ".frames.new/.dropped" or last leftovers.list_leftovers returned _
 }
 
 // The only copy of a shot's records is never cleared away. The folder that was set aside is put
@@ -98,11 +99,11 @@ claim before io.Folder.remove(top, path) {
           and found.kind is not :file)
         and after io.Folder.rename(_, _, _) returned _ { io.Folder.stat called }
     } else {
-      path.strip_prefix(".frames.new/") is some(name) and frames.is_disposable(name)
+      path.strip_prefix(".frames.new/") is some(name) and leftovers.is_disposable(name)
     }
 }
 
-claim before frames.list_leftovers(top) { is_shot(top) }
+claim before leftovers.list_leftovers(top) { is_shot(top) }
 
 // A build that's in is never reported again, so its frames to combine have to be out before then.
 claim before frames.install(_, _, _) {
@@ -120,7 +121,7 @@ claim never uses io.Folder.swap except [frames.install]
 claim never uses io.Folder.rename except [
   frames.install,
   frames.restore,
-  frames.tidy,
+  leftovers.tidy,
   frames.rewrite_record,
 ]
 
