@@ -4,6 +4,7 @@ import io
 import ./arguments
 import ./builds { Build, Built }
 import ./frames
+import ./installer
 import ./leftovers
 import ./output
 import ./plans { Plan }
@@ -52,19 +53,19 @@ pub fn preview(path: Path) -> List<Text> {
 
 pub fn build(path: Path) {
   // Nothing is installed but the plan that was just made, so a blocked shot is never built.
-  claim before frames.install(_, made, _) {
+  claim before installer.install(_, made, _) {
     last shot.read returned read_shot and read_shot.plan == made.plan
   }
 
   // Its marks are carried over from the build that was found.
-  claim before frames.install(_, made, _) {
+  claim before installer.install(_, made, _) {
     last progress.next_build returned next and next == made
   }
 
   claim before progress.next_build(from, _) { frames.was_found(from) }
 
   // The list loses nothing, and this build's entry starts a line of its own.
-  claim before frames.install(_, made, saved) {
+  claim before installer.install(_, made, saved) {
     last frames.inspect returned found
       and saved.starts_with(found.log)
       and last report.log_entry(_, from, to) returned entry
@@ -75,7 +76,7 @@ pub fn build(path: Path) {
 
   // It either installs the plan, or finds that the plan is already there.
   claim if succeeds {
-    frames.install returned _
+    installer.install returned _
       or (last shot.read returned read_shot
         and last frames.inspect returned found
         and is_in_place(found, read_shot.plan))
@@ -90,12 +91,12 @@ pub fn build(path: Path) {
   // The only other thing that it prints is that the build is in.
   claim before output.print(lines) {
     reports_the_work(lines)
-      or (frames.install returned _ and lines is [line] and line.starts_with("Made build "))
+      or (installer.install returned _ and lines is [line] and line.starts_with("Made build "))
   }
 
   folder = io.Folder.open_to_edit(path)
   _lock = folder.lock()
-  frames.restore(folder)
+  installer.restore(folder)
   current = shot.read(folder)
   (plan, notices) = (current.plan, current.notices(folder))
   built = frames.inspect(folder, frames.take_snapshot(folder), :refuse_hidden)
@@ -105,7 +106,7 @@ pub fn build(path: Path) {
   next = progress.next_build(built, plan)
   log = with_entry(built.log, report.log_entry(next.number, built, plan))
   output.print(notices + report.summary(built, plan)) catch error { fail Unreported { error } }
-  frames.install(folder, next, log)
+  installer.install(folder, next, log)
   output.print(["Made build {next.number}."])
 }
 
@@ -139,7 +140,7 @@ pub fn done(path: Path, build_word: Str, frame_words: [Text]) {
   claim before current_build(built, plan) { were_read(built, plan) }
 
   // It saves the build that it found, with this report's records or with those that it had.
-  claim before frames.rewrite_record(_, saved) {
+  claim before installer.rewrite_record(_, saved) {
     last current_build returned found
       and saved.number == found.number
       and saved.plan == found.plan
@@ -158,17 +159,17 @@ pub fn done(path: Path, build_word: Str, frame_words: [Text]) {
   // It only says what it has saved, and doesn't succeed without saying it.
   claim before output.print(lines) {
     last progress.record returned taken
-      and last frames.rewrite_record(_, saved) returned _
+      and last installer.rewrite_record(_, saved) returned _
       and saved == taken.build
       and report.says_what_was_recorded(lines, taken)
   }
 
   claim if succeeds {
-    output.print returned _ and frames.rewrite_record.calls.size == 1
+    output.print returned _ and installer.rewrite_record.calls.size == 1
   }
 
   // The record is the only thing in the frames folder that it touches.
-  claim never uses frames.install
+  claim never uses installer.install
   claim before io.Folder.rename(_, from, to) {
     from != "frames" and to is ".frames.new" | ".frames.new/.dropped" | "frames/.build.json"
   }
@@ -187,10 +188,10 @@ pub fn done(path: Path, build_word: Str, frame_words: [Text]) {
 
   // A failure records nothing, even if it comes after the new record is in place.
   {
-    frames.rewrite_record(folder, receipt.build)
+    installer.rewrite_record(folder, receipt.build)
     output.print(report.receipt(receipt, began))
   } catch error {
-    frames.rewrite_record(folder, last)
+    installer.rewrite_record(folder, last)
     fail error
   }
 }

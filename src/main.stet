@@ -7,6 +7,7 @@ import io
 import ./arguments
 import ./commands
 import ./frames
+import ./installer
 import ./leftovers
 import ./output
 import ./shot
@@ -106,23 +107,23 @@ claim before io.Folder.remove(top, path) {
 claim before leftovers.list_leftovers(top) { is_shot(top) }
 
 // A build that's in is never reported again, so its frames to combine have to be out before then.
-claim before frames.install(_, _, _) {
+claim before installer.install(_, _, _) {
   any output.print(lines) returned _ { commands.reports_the_work(lines) }
 }
 
 // Nobody is told that there's nothing to build while a frame has no link, or the wrong one.
 claim before output.print(lines) { commands.hides_no_bad_link(lines) }
 
-// No command gets round the claims on `frames.install`.
-claim never uses file_details.make_symlink_below except [frames.stage]
-claim never uses frames.stage except [frames.install]
-claim never uses io.Folder.swap except [frames.install]
+// No command gets round the claims on `installer.install`.
+claim never uses file_details.make_symlink_below except [installer.stage]
+claim never uses installer.stage except [installer.install]
+claim never uses io.Folder.swap except [installer.install]
 
 claim never uses io.Folder.rename except [
-  frames.install,
-  frames.restore,
+  installer.install,
+  installer.restore,
   leftovers.tidy,
-  frames.rewrite_record,
+  installer.rewrite_record,
 ]
 
 spec fn is_shot(folder: io.Folder) -> Bool {
