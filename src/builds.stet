@@ -20,14 +20,14 @@ pub fn Build.mark(self, at: Size) -> Mark { @marks.get(at) else Mark { changed_i
 // A link that the last build made, and that has since been removed or pointed elsewhere.
 pub data BrokenLink { name: Text, frame: Int }
 
-// What's in the frames folder.
-pub data Built {
+// What was found in the frames folder.
+pub data Inspection {
   last: Build?,
   broken: List<BrokenLink> = [],
   log: List<u8> = [],
   is_set_aside: Bool = false,  // the folder is missing, and this is what's in .frames.old
 }
 
-pub fn Built.is_up_to_date(self, plan: Plan) -> Bool {
+pub fn Inspection.is_up_to_date(self, plan: Plan) -> Bool {
   not @is_set_aside and @last?.plan == plan and @broken.is_empty()
 }

@@ -2,7 +2,7 @@
 // return the lines to print.
 import io
 import ./arguments
-import ./builds { Build, Built }
+import ./builds { Build, Inspection }
 import ./frames
 import ./installer
 import ./leftovers
@@ -29,7 +29,7 @@ pub fn preview(path: Path) -> List<Text> {
 
   // A missing frames folder is reported between the notes and the changes.
   claim if succeeds {
-    last shot.Shot.notices returned notes
+    last shot.Shot.notes returned notes
       and last frames.inspect returned found
       and ((result == notes + ["Up to date."] and not found.is_set_aside)
         or (last report.summary returned changes
@@ -42,13 +42,13 @@ pub fn preview(path: Path) -> List<Text> {
   }
 
   folder = io.Folder.open_to_read(path)
-  built = peek(folder, :refuse_hidden)
+  inspection = peek(folder, :refuse_hidden)
   current = shot.read(folder)
-  (plan, notices) = (current.plan, current.notices(folder))
-  if built.is_up_to_date(plan) { return notices + [up_to_date] }
+  (plan, notes) = (current.plan, current.notes(folder))
+  if inspection.is_up_to_date(plan) { return notes + [up_to_date] }
 
-  warnings: List<Text> = if built.is_set_aside { [frames_missing] } else { [] }
-  notices + warnings + report.summary(built, plan)
+  warnings: List<Text> = if inspection.is_set_aside { [frames_missing] } else { [] }
+  notes + warnings + report.summary(inspection, plan)
 }
 
 pub fn build(path: Path) {
@@ -62,7 +62,7 @@ pub fn build(path: Path) {
     last progress.next_build returned next and next == made
   }
 
-  claim before progress.next_build(from, _) { frames.was_found(from) }
+  claim before progress.next_build(from, _) { frames.was_inspected(from) }
 
   // The list loses nothing, and this build's entry starts a line of its own.
   claim before installer.install(_, made, saved) {
@@ -98,14 +98,14 @@ pub fn build(path: Path) {
   _lock = folder.lock()
   installer.restore(folder)
   current = shot.read(folder)
-  (plan, notices) = (current.plan, current.notices(folder))
-  built = frames.inspect(folder, frames.take_snapshot(folder), :refuse_hidden)
+  (plan, notes) = (current.plan, current.notes(folder))
+  inspection = frames.inspect(folder, frames.take_snapshot(folder), :refuse_hidden)
   leftovers.tidy(folder)
-  if built.is_up_to_date(plan) { return output.print(notices + [up_to_date]) }
+  if inspection.is_up_to_date(plan) { return output.print(notes + [up_to_date]) }
 
-  next = progress.next_build(built, plan)
-  log = with_entry(built.log, report.log_entry(next.number, built, plan))
-  output.print(notices + report.summary(built, plan)) catch error { fail Unreported { error } }
+  next = progress.next_build(inspection, plan)
+  log = with_entry(inspection.log, report.log_entry(next.number, inspection, plan))
+  output.print(notes + report.summary(inspection, plan)) catch error { fail Unreported { error } }
   installer.install(folder, next, log)
   output.print(["Made build {next.number}."])
 }
@@ -122,7 +122,7 @@ pub fn links(path: Path) -> List<Text> {
 
 pub fn outstanding(path: Path, frame_words: [Text], may_copy: Bool) -> List<Text> {
   claim never uses files except [files.read, frames.peek]
-  claim before current_build(built, plan) { were_read(built, plan) }
+  claim before current_build(inspection, plan) { were_read(inspection, plan) }
   claim if succeeds {
     last current_build returned found
       and last arguments.frames_or_all(words, _) returned is_asked
@@ -131,13 +131,13 @@ pub fn outstanding(path: Path, frame_words: [Text], may_copy: Bool) -> List<Text
   }
 
   folder = io.Folder.open_to_read(path)
-  built = peek(folder, :ignore_hidden)
-  last = current_build(built, current_plan(folder))
+  inspection = peek(folder, :ignore_hidden)
+  last = current_build(inspection, current_plan(folder))
   report.outstanding(last, arguments.frames_or_all(frame_words, last.plan.frames), may_copy)
 }
 
 pub fn done(path: Path, build_word: Str, frame_words: [Text]) {
-  claim before current_build(built, plan) { were_read(built, plan) }
+  claim before current_build(inspection, plan) { were_read(inspection, plan) }
 
   // It saves the build that it found, with this report's records or with those that it had.
   claim before installer.rewrite_record(_, saved) {
@@ -177,8 +177,8 @@ pub fn done(path: Path, build_word: Str, frame_words: [Text]) {
   folder = io.Folder.open_to_edit(path)
   _lock = folder.lock()
   plan = current_plan(folder)
-  built = frames.inspect(folder, frames.take_snapshot(folder), :ignore_hidden)
-  last = current_build(built, plan)
+  inspection = frames.inspect(folder, frames.take_snapshot(folder), :ignore_hidden)
+  last = current_build(inspection, plan)
   began = arguments.build_number(build_word, last.number)
   receipt = progress.record(last, began, arguments.frames(frame_words, last.plan.frames))
 
@@ -198,8 +198,8 @@ pub fn done(path: Path, build_word: Str, frame_words: [Text]) {
 
 // Looks at the last build without keeping `done` or `build` waiting. Call this before reading the
 // shot, since a plan from before that build would seem to undo it.
-fn peek(folder: io.Folder, hidden: HiddenFiles) -> Built {
-  claim if succeeds { frames.was_found(result) }
+fn peek(folder: io.Folder, hidden: HiddenFiles) -> Inspection {
+  claim if succeeds { frames.was_inspected(result) }
 
   frames.peek(folder, hidden) catch trouble {
     _ = current_plan(folder)  // A fault in the shot is reported first.
@@ -211,27 +211,27 @@ fn current_plan(folder: io.Folder) -> Plan {
   claim never uses files except [files.read]
 
   current = shot.read(folder)
-  _ = current.notices(folder)  // These aren't printed, but `plan` can fail in looking for them.
+  _ = current.notes(folder)  // These aren't printed, but `plan` can fail in looking for them.
   current.plan
 }
 
 // Returns the last build, if the `plan` command would call it up to date.
-fn current_build(take built: Built, plan: Plan) -> Build {
-  claim if succeeds { is_in_place(built, plan) and built.last == result }
+fn current_build(take inspection: Inspection, plan: Plan) -> Build {
+  claim if succeeds { is_in_place(inspection, plan) and inspection.last == result }
 
-  if not built.is_up_to_date(plan) { fail NotBuilt {} }
-  built.last else fail NotBuilt {}
+  if not inspection.is_up_to_date(plan) { fail NotBuilt {} }
+  inspection.last else fail NotBuilt {}
 }
 
-spec fn were_read(built: Built, plan: Plan) -> Bool {
-  frames.was_found(built) and last shot.read returned current and current.plan == plan
+spec fn were_read(inspection: Inspection, plan: Plan) -> Bool {
+  frames.was_inspected(inspection) and last shot.read returned current and current.plan == plan
 }
 
-spec fn is_in_place(built: Built, plan: Plan) -> Bool {
-  built.last is some(last)
+spec fn is_in_place(inspection: Inspection, plan: Plan) -> Bool {
+  inspection.last is some(last)
     and last.plan == plan
-    and built.broken.is_empty()
-    and not built.is_set_aside
+    and inspection.broken.is_empty()
+    and not inspection.is_set_aside
 }
 
 pub spec fn hides_no_bad_link(lines: [Text]) -> Bool {
@@ -243,11 +243,11 @@ pub spec fn hides_no_bad_link(lines: [Text]) -> Bool {
 // The lines compare the shot that was read with the build that was found.
 pub spec fn reports_the_work(lines: [Text]) -> Bool {
   last shot.read returned current
-    and last frames.inspect returned built
-    and if is_in_place(built, current.plan) {
+    and last frames.inspect returned inspection
+    and if is_in_place(inspection, current.plan) {
       lines.last() == "Up to date."
     } else {
-      (any line in lines { report.says_what_to_combine(line, built, current.plan) })
-        and report.says_what_to_discard(lines, built, current.plan)
+      (any line in lines { report.says_what_to_combine(line, inspection, current.plan) })
+        and report.says_what_to_discard(lines, inspection, current.plan)
     }
 }

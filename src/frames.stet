@@ -3,7 +3,7 @@ import file_details
 import io
 import json
 import system
-import ./builds { BrokenLink, Build, Built }
+import ./builds { BrokenLink, Build, Inspection }
 import ./layout { aside_folder, frames_folder, log_file, record_file }
 import ./names { Name }
 import ./plans { Plan, Track }
@@ -74,40 +74,40 @@ fn was_replaced(shot: io.Folder, snapshot: Snapshot?) -> Bool {
 // Inspects the last build for a caller that doesn't hold the shot's lock. Shared locks that overlap
 // would keep `done` and `build` out forever, so this has one only while it takes a snapshot. If a
 // build then replaces the folder, it starts again.
-pub fn peek(shot: io.Folder, hidden: HiddenFiles) -> Built {
+pub fn peek(shot: io.Folder, hidden: HiddenFiles) -> Inspection {
   claim never uses files except [files.read, io.Folder.lock]
-  claim if succeeds { was_found(result) }
+  claim if succeeds { was_inspected(result) }
 
   loop {
     lock = shot.lock(shared: true)
     snapshot = take_snapshot(shot)
     _ = take lock
 
-    built = inspect(shot, snapshot, hidden) catch trouble {
+    inspection = inspect(shot, snapshot, hidden) catch trouble {
       if was_replaced(shot, snapshot) { continue }
       fail trouble
     }
 
-    if not was_replaced(shot, snapshot) { return built }
+    if not was_replaced(shot, snapshot) { return inspection }
   }
 }
 
 // It's what `inspect` last found, in a snapshot of the disk. So it has no build only if no record
 // was there, and it's only up to date if its links are where a compositor looks for them.
-pub spec fn was_found(built: Built) -> Bool {
+pub spec fn was_inspected(inspection: Inspection) -> Bool {
   last inspect returned found
-    and identical(found, built)
+    and identical(found, inspection)
     and (any take_snapshot returned snapshot {
-      built.is_set_aside == (snapshot is some(taken) and taken.is_set_aside)
+      inspection.is_set_aside == (snapshot is some(taken) and taken.is_set_aside)
     })
-    and match built.last {
-      some(build) => if built.is_up_to_date(build.plan) { has_every_link(build.plan) }
+    and match inspection.last {
+      some(build) => if inspection.is_up_to_date(build.plan) { has_every_link(build.plan) }
       none => (was_missing(".build.json") and was_absent(".frames.old/.build.json"))
         or (was_absent("frames") and was_absent(".frames.old"))
     }
 }
 
-pub fn inspect(shot: io.Folder, snapshot: Snapshot?, hidden: HiddenFiles) -> Built {
+pub fn inspect(shot: io.Folder, snapshot: Snapshot?, hidden: HiddenFiles) -> Inspection {
   claim never uses files except [files.read]
 
   // The last build is the one in the record, and its links have been checked.
@@ -139,15 +139,15 @@ pub fn inspect(shot: io.Folder, snapshot: Snapshot?, hidden: HiddenFiles) -> Bui
       or any io.Folder.read(_, path) returned text { path == "redo.txt" and text == result.log }
   }
 
-  taken = snapshot else return Built { last: none }
+  taken = snapshot else return Inspection { last: none }
   is_set_aside = taken.is_set_aside
   last = taken.build()
   refuse_strays(taken.folder, last, hidden)
   if last is none and has_record(shot, aside_folder) { fail Stranded {} }
 
-  build = last else return Built { last: none, is_set_aside }
+  build = last else return Inspection { last: none, is_set_aside }
   log = taken.folder.read(log_file) catch io.Error { reason: :missing, .. } { [] }
-  Built { last: build, broken: broken_links(taken.folder, build.plan), log, is_set_aside }
+  Inspection { last: build, broken: broken_links(taken.folder, build.plan), log, is_set_aside }
 }
 
 pub fn has_record(shot: io.Folder, name: Str) -> Bool { shot.exists("{name}/{record_file}") }

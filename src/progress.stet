@@ -1,5 +1,5 @@
 // Keeps track of which frames have been combined, and of which reports can be trusted.
-import ./builds { Build, Built, Mark }
+import ./builds { Build, Inspection, Mark }
 import ./plans { Plan }
 import ./ranges { Ranges }
 import ./redo
@@ -20,17 +20,17 @@ pub fn is_right(build: Build, at: Size) -> Bool {
 }
 
 // The build that follows the one that was found, with the records that are still of use.
-pub fn next_build(built: Built, plan: Plan) -> Build {
-  require if built.last is some(last) { last.number < Int.max_value() }
+pub fn next_build(inspection: Inspection, plan: Plan) -> Build {
+  require if inspection.last is some(last) { last.number < Int.max_value() }
 
-  claim result.plan == plan and result.number == (built.last?.number else 0) + 1
+  claim result.plan == plan and result.number == (inspection.last?.number else 0) + 1
   claim result.marks.size == plan.frames
-  claim every at, mark in result.marks { is_carried_over(mark, built, plan, at) }
+  claim every at, mark in result.marks { is_carried_over(mark, inspection, plan, at) }
 
-  last = built.last
+  last = inspection.last
     else return Build { number: 1, plan, marks: List.filled(plan.frames, Mark { changed_in: 1 }) }
   number = last.number + 1
-  broken = Set.of(built.broken.map(link => link.frame))
+  broken = Set.of(inspection.broken.map(link => link.frame))
   is_listed = List.filled_by(last.plan.frames, at => {
     at >= plan.frames or redo.must_redo(last.plan, plan, broken, at)
   })
@@ -73,24 +73,24 @@ fn with_alike_frames(plan: Plan, is_chosen: [Bool]) -> List<Bool> {
 
 // A frame keeps its record unless it's new or was mended. It counts as changed by this build if
 // it's listed, or was alike to a frame that is.
-spec fn is_carried_over(mark: Mark, built: Built, next: Plan, at: Size) -> Bool {
-  last = built.last else return mark.combined is none and mark.changed_in == 1
-  is_kept = at < last.plan.frames and not is_mended(built, at)
-  is_changed = lists(built, next, at) or any other in 0..last.plan.frames {
-    lists(built, next, other) and redo.are_alike(last.plan.tracks, at, other)
+spec fn is_carried_over(mark: Mark, inspection: Inspection, next: Plan, at: Size) -> Bool {
+  last = inspection.last else return mark.combined is none and mark.changed_in == 1
+  is_kept = at < last.plan.frames and not is_mended(inspection, at)
+  is_changed = lists(inspection, next, at) or any other in 0..last.plan.frames {
+    lists(inspection, next, other) and redo.are_alike(last.plan.tracks, at, other)
   }
 
   (if is_kept { mark.combined == last.mark(at).combined } else { mark.combined is none })
     and mark.changed_in == if is_changed { last.number + 1 } else { last.mark(at).changed_in }
 }
 
-spec fn is_mended(built: Built, at: Size) -> Bool {
-  any link in built.broken { link.frame == at + 1 }
+spec fn is_mended(inspection: Inspection, at: Size) -> Bool {
+  any link in inspection.broken { link.frame == at + 1 }
 }
 
 // Under `Discard` or `Combine`.
-spec fn lists(built: Built, next: Plan, at: Size) -> Bool {
-  at >= next.frames or redo.is_stale(built.last?.plan, next, at + 1, is_mended(built, at))
+spec fn lists(inspection: Inspection, next: Plan, at: Size) -> Bool {
+  at >= next.frames or redo.is_stale(inspection.last?.plan, next, at + 1, is_mended(inspection, at))
 }
 
 // What came of a report, and the last build with its new records.

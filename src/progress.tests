@@ -1,9 +1,9 @@
 import ./builds { BrokenLink }
 import ./samples { plan_of }
 
-fn first_build(plan: Plan) -> Build { next_build(Built { last: none }, plan) }
+fn first_build(plan: Plan) -> Build { next_build(Inspection { last: none }, plan) }
 
-fn Build.then(self, plan: Plan) -> Build { next_build(Built { last: self }, plan) }
+fn Build.then(self, plan: Plan) -> Build { next_build(Inspection { last: self }, plan) }
 
 fn Build.report_all(self, began: Int) -> Receipt {
   record(self, began, List.filled(@plan.frames, true))
@@ -66,7 +66,7 @@ test "a report leaves the other frames' records alone" {
 test "mending a link removes its frame's record, and casts doubt on frames that were alike" {
   plan = plan_of("A 1 1 2")
   broken: List<BrokenLink> = [BrokenLink { name: "A/0001.png", frame: 1 }]
-  mended = next_build(Built { last: first_build(plan).combined(), broken }, plan)
+  mended = next_build(Inspection { last: first_build(plan).combined(), broken }, plan)
   expect mended.rights() == ".xx"
   expect mended.report_all(1).build.rights() == "..x"
 }

@@ -1,6 +1,6 @@
 // Words what the command tells its user.
 import ./approvals { Approval, approved_batch }
-import ./builds { Build, Built }
+import ./builds { Build, Inspection }
 import ./changes
 import ./layout
 import ./names { Name }
@@ -47,18 +47,18 @@ pub fn links(plan: Plan) -> List<Text> {
 }
 
 // The line starts with "Combine: ", and lists exactly the frames that may look different.
-pub spec fn says_what_to_combine(line: [u8], built: Built, next: Plan) -> Bool {
+pub spec fn says_what_to_combine(line: [u8], inspection: Inspection, next: Plan) -> Bool {
   line.strip_prefix("Combine: ") is some(text) and every frame: Int {
     ranges.lists(text, frame)
-      == redo.is_stale(built.last?.plan, next, frame, any link in built.broken {
+      == redo.is_stale(inspection.last?.plan, next, frame, any link in inspection.broken {
         link.frame == frame
       })
   }
 }
 
 // If the shot got shorter, one of the lines lists exactly the frames that it no longer has.
-pub spec fn says_what_to_discard(lines: [Text], built: Built, next: Plan) -> Bool {
-  if built.last is some(last) and last.plan.frames > next.frames {
+pub spec fn says_what_to_discard(lines: [Text], inspection: Inspection, next: Plan) -> Bool {
+  if inspection.last is some(last) and last.plan.frames > next.frames {
     any line in lines {
       line.bytes.strip_prefix("Discard: ") is some(text) and every frame: Int {
         ranges.lists(text, frame) == (next.frames < frame <= last.plan.frames)
@@ -68,34 +68,35 @@ pub spec fn says_what_to_discard(lines: [Text], built: Built, next: Plan) -> Boo
 }
 
 // What a build changes, and what's then to be done.
-pub fn summary(built: Built, next: Plan) -> List<Text> {
-  claim any line in result { says_what_to_combine(line, built, next) }
-  claim says_what_to_discard(result, built, next)
+pub fn summary(inspection: Inspection, next: Plan) -> List<Text> {
+  claim any line in result { says_what_to_combine(line, inspection, next) }
+  claim says_what_to_discard(result, inspection, next)
   claim not result.has("Up to date.")
 
-  mends =
-    built.broken.map(link => "{layout.frames_folder}/{link.name} was removed or changed by hand")
-  changes.describe(built.last?.plan, next) + mends + work(built, next)
+  mends = inspection.broken.map(
+    link => "{layout.frames_folder}/{link.name} was removed or changed by hand"
+  )
+  changes.describe(inspection.last?.plan, next) + mends + work(inspection, next)
 }
 
-pub fn log_entry(number: Int, built: Built, next: Plan) -> Text {
+pub fn log_entry(number: Int, inspection: Inspection, next: Plan) -> Text {
   claim any work(from, to) returned lines {
-    from == built and to == next and result.ends_with("\n  " + lines.join("\n  ") + "\n")
+    from == inspection and to == next and result.ends_with("\n  " + lines.join("\n  ") + "\n")
   }
 
-  "Build {number}\n  {work(built, next).join("\n  ")}\n"
+  "Build {number}\n  {work(inspection, next).join("\n  ")}\n"
 }
 
-fn work(built: Built, next: Plan) -> List<Text> {
-  claim result.first() is some(line) and says_what_to_combine(line, built, next)
-  claim says_what_to_discard(result, built, next)
+fn work(inspection: Inspection, next: Plan) -> List<Text> {
+  claim result.first() is some(line) and says_what_to_combine(line, inspection, next)
+  claim says_what_to_discard(result, inspection, next)
   claim result.size
-    == if built.last is some(last) and last.plan.frames > next.frames { 2 } else { 1 }
+    == if inspection.last is some(last) and last.plan.frames > next.frames { 2 } else { 1 }
 
-  broken = Set.of(built.broken.map(link => link.frame))
-  stale = redo.frames_to_redo(built.last?.plan, next, broken)
+  broken = Set.of(inspection.broken.map(link => link.frame))
+  stale = redo.frames_to_redo(inspection.last?.plan, next, broken)
   var lines: List<Text> = ["Combine: {list(stale)}"]
-  if built.last is some(last) and last.plan.frames > next.frames {
+  if inspection.last is some(last) and last.plan.frames > next.frames {
     lines.push("Discard: {ranges.describe_span(next.frames + 1, last.plan.frames)}")
   }
 

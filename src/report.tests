@@ -16,7 +16,7 @@ test "every gap is listed once, with all of its frames" {
 // The jobs that `todo FRAMES --copy` prints, when the frames that have an x in `combined` are
 // right.
 fn jobs_for(plan: Plan, combined: Str, asked: Str = "all") -> Text {
-  build = progress.next_build(Built { last: none }, plan)
+  build = progress.next_build(Inspection { last: none }, plan)
   reported = progress.record(build, 1, combined.bytes.map(sign => sign == 'x')).build
   outstanding(reported, arguments.frames([asked], plan.frames), true)[1..].join("; ")
 }

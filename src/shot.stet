@@ -7,7 +7,7 @@ import ./approvals { Approval, approved_batch }
 import ./layout
 import ./lines { Mistake }
 import ./names { Name }
-import ./notices
+import ./notes
 import ./plans { Delivery, Digest, Inventory, Plan }
 import ./report
 import ./sheet { Sheet }
@@ -49,7 +49,8 @@ pub fn read(folder: io.Folder) -> Shot {
           result.plan.blank
         }
 
-        digest is not none and was_found(layout.picture_file(track, at, result.plan.format), digest)
+        digest is not none
+          and had_digest(layout.picture_file(track, at, result.plan.format), digest)
       }
     }
   }
@@ -86,8 +87,8 @@ fn read_approvals(folder: io.Folder) -> List<Approval> {
   }
 }
 
-// A batch that can't be listed, perhaps because it's still arriving, only gets a notice too.
-pub fn Shot.notices(self, folder: io.Folder) -> List<Text> {
+// A batch that can't be listed, perhaps because it's still arriving, only gets a note too.
+pub fn Shot.notes(self, folder: io.Folder) -> List<Text> {
   claim if succeeds {
     every line in result { line.starts_with("Note: ") }
   }
@@ -101,7 +102,7 @@ pub fn Shot.notices(self, folder: io.Folder) -> List<Text> {
     []
   }
 
-  notices.all(@plan, @approvals, delivered) + unread
+  notes.all(@plan, @approvals, delivered) + unread
 }
 
 // Looks for just the pictures that the sheet uses, and reads each once.
@@ -114,7 +115,7 @@ fn take_inventory(folder: io.Folder, timing: Sheet, approved: [Approval]) -> Inv
 
   var drawings = Map<Delivery, Digest>()
   for at, layer in timing.layers {
-    invariant all_were_found(drawings, timing.format)
+    invariant had_digests(drawings, timing.format)
     invariant every done in timing.layers[..at] {
       every cel in done.cels {
         was_sought(drawings, timing.format, approved, done.name, cel)
@@ -123,7 +124,7 @@ fn take_inventory(folder: io.Folder, timing: Sheet, approved: [Approval]) -> Inv
 
     cels = Set.of(layer.cels)
     for cel in cels {
-      invariant all_were_found(drawings, timing.format)
+      invariant had_digests(drawings, timing.format)
       invariant every done in timing.layers[..at] {
         every shown in done.cels {
           was_sought(drawings, timing.format, approved, done.name, shown)
@@ -157,9 +158,9 @@ spec fn is_listed(
   cel: Cel,
 ) -> Bool {
   match cel {
-    :blank => was_found(layout.blank_file(format), found.blank)
+    :blank => had_digest(layout.blank_file(format), found.blank)
     :drawing(drawing) => if approved_batch(approved, layer, drawing) is some(batch) {
-      was_found(
+      had_digest(
         layout.drawing_file(batch, layer, drawing, format),
         found.drawings.get(Delivery { batch, layer, drawing }),
       )
@@ -167,9 +168,9 @@ spec fn is_listed(
   }
 }
 
-spec fn all_were_found(drawings: Map<Delivery, Digest>, format: Name) -> Bool {
+spec fn had_digests(drawings: Map<Delivery, Digest>, format: Name) -> Bool {
   every file, digest in drawings {
-    was_found(layout.drawing_file(file.batch, file.layer, file.drawing, format), digest)
+    had_digest(layout.drawing_file(file.batch, file.layer, file.drawing, format), digest)
   }
 }
 
@@ -182,11 +183,12 @@ spec fn was_sought(
 ) -> Bool {
   if cel is :drawing(drawing) and approved_batch(approved, layer, drawing) is some(batch) {
     drawings.has(Delivery { batch, layer, drawing })
-      or was_found(layout.drawing_file(batch, layer, drawing, format), none)
+      or had_digest(layout.drawing_file(batch, layer, drawing, format), none)
   }
 }
 
-spec fn was_found(path: [u8], digest: Digest?) -> Bool {
+// The file at this path was looked for. A digest of none means that it was missing or empty.
+spec fn had_digest(path: [u8], digest: Digest?) -> Bool {
   any digest_of(_, looked_at) returned got { looked_at == path and got == digest }
 }
 

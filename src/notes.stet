@@ -17,28 +17,28 @@ pub fn all(plan: Plan, approvals: [Approval], delivered: [io.Entry]) -> List<Tex
 
 // A mistyped layer or drawing approves nothing.
 fn idle_approvals(plan: Plan, approvals: [Approval]) -> List<Text> {
-  var notices = List<Text>()
+  var notes = List<Text>()
   for approval in approvals {
     track = plan.tracks.first_where(track => track.name == approval.layer)
     for pick in approval.picks {
       if track is some(known) and known.takes.any((drawing, _) => pick.has(drawing)) { continue }
       place = "{layout.approvals_file}:{approval.line}"
-      notices.push("Note: {place}: no frame uses {approval.layer} {pick.describe()}")
+      notes.push("Note: {place}: no frame uses {approval.layer} {pick.describe()}")
     }
   }
 
-  notices
+  notes
 }
 
 fn overlooked_takes(plan: Plan, approvals: [Approval], delivered: [io.Entry]) -> List<Text> {
-  var notices = List<Text>()
+  var notes = List<Text>()
   for entry in delivered {
     slip = slip_in(entry, plan, approvals) else continue
     path = error.printable("{layout.batches_folder}/{entry.name}", system.no_limit)
-    notices.push("Note: {path} {slip}")
+    notes.push("Note: {path} {slip}")
   }
 
-  notices
+  notes
 }
 
 // Returns none unless this is a take of a drawing that the sheet uses, and something keeps it out.
