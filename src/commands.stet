@@ -1,11 +1,15 @@
-// The commands. Each takes a shot's folder. `build` and `done` print for themselves, and the others
-// return the lines to print.
+// The commands. Each takes a shot's folder, and all but `links` begin with a survey of it.
+//
+// `plan` (`preview`) and `todo` (`outstanding`) only look. They hold the shot's lock for just a
+// moment, and return the lines to print. `build` and `done` write. They hold the lock from start to
+// end, and print for themselves.
 import io
 import ./arguments
 import ./builds { Build, Inspection }
 import ./frames
 import ./installer
 import ./leftovers
+import ./outcome
 import ./output
 import ./plans { Plan }
 import ./progress
@@ -21,6 +25,51 @@ pub data Unreported { error: io.Error }
 
 // The frames folder isn't what a build would make now.
 pub data NotBuilt {}
+
+// The shot as it is now, and its last build.
+data Survey { plan: Plan, notes: List<Text>, inspection: Inspection }
+
+// For a command that only looks. A build may come in meanwhile, so the last build is inspected
+// before the shot is read. Otherwise a plan from before that build would seem to undo it.
+fn survey_unlocked(folder: io.Folder, hidden: HiddenFiles) -> Survey {
+  claim if succeeds { was_surveyed(result) }
+  claim if fails Strays(_) | frames.BadRecord(_) | frames.Stranded(_) { was_shot_sound() }
+
+  peeked = outcome.of(() => frames.peek(folder, hidden))
+  (plan, notes) = read_shot(folder)
+  Survey { plan, notes, inspection: peeked.value_or_fail() }
+}
+
+// For a command that writes, and so already holds the shot's lock.
+fn survey_locked(folder: io.Folder, hidden: HiddenFiles) -> Survey {
+  claim if succeeds { was_surveyed(result) }
+  claim if fails Strays(_) | frames.BadRecord(_) | frames.Stranded(_) { was_shot_sound() }
+
+  (plan, notes) = read_shot(folder)
+  Survey { plan, notes, inspection: frames.inspect(folder, frames.take_snapshot(folder), hidden) }
+}
+
+// Returns the plan and the notes. `todo` and `done` print no notes, but they fail as `plan` does if
+// those can't be looked for.
+fn read_shot(folder: io.Folder) -> (Plan, List<Text>) {
+  claim never uses files except [files.read]
+
+  current = shot.read(folder)
+  notes = current.notes(folder)
+  (current.plan, notes)
+}
+
+spec fn was_surveyed(survey: Survey) -> Bool {
+  frames.was_inspected(survey.inspection)
+    and last shot.read returned current
+    and identical(current.plan, survey.plan)
+    and last shot.Shot.notes returned notes
+    and notes == survey.notes
+    and not survey.notes.has("Up to date.")
+}
+
+// A fault in the shot wins, so one in the frames folder is only reported if this holds.
+spec fn was_shot_sound() -> Bool { shot.read returned _ and shot.Shot.notes returned _ }
 
 pub fn preview(path: Path) -> List<Text> {
   claim never uses files except [files.read, frames.peek]
@@ -42,9 +91,7 @@ pub fn preview(path: Path) -> List<Text> {
   }
 
   folder = io.Folder.open_to_read(path)
-  inspection = peek(folder, :refuse_hidden)
-  current = shot.read(folder)
-  (plan, notes) = (current.plan, current.notes(folder))
+  Survey { plan, notes, inspection } = survey_unlocked(folder, :refuse_hidden)
   if inspection.is_up_to_date(plan) { return notes + [up_to_date] }
 
   warnings: List<Text> = if inspection.is_set_aside { [frames_missing] } else { [] }
@@ -97,9 +144,7 @@ pub fn build(path: Path) {
   folder = io.Folder.open_to_edit(path)
   _lock = folder.lock()
   installer.restore(folder)
-  current = shot.read(folder)
-  (plan, notes) = (current.plan, current.notes(folder))
-  inspection = frames.inspect(folder, frames.take_snapshot(folder), :refuse_hidden)
+  Survey { plan, notes, inspection } = survey_locked(folder, :refuse_hidden)
   leftovers.tidy(folder)
   if inspection.is_up_to_date(plan) { return output.print(notes + [up_to_date]) }
 
@@ -122,7 +167,7 @@ pub fn links(path: Path) -> List<Text> {
 
 pub fn outstanding(path: Path, frame_words: [Text], may_copy: Bool) -> List<Text> {
   claim never uses files except [files.read, frames.peek]
-  claim before current_build(inspection, plan) { were_read(inspection, plan) }
+  claim before current_build(survey) { was_surveyed(survey) }
   claim if succeeds {
     last current_build returned found
       and last arguments.frames_or_all(words, _) returned is_asked
@@ -131,13 +176,12 @@ pub fn outstanding(path: Path, frame_words: [Text], may_copy: Bool) -> List<Text
   }
 
   folder = io.Folder.open_to_read(path)
-  inspection = peek(folder, :ignore_hidden)
-  last = current_build(inspection, current_plan(folder))
+  last = current_build(survey_unlocked(folder, :ignore_hidden))
   report.outstanding(last, arguments.frames_or_all(frame_words, last.plan.frames), may_copy)
 }
 
 pub fn done(path: Path, build_word: Str, frame_words: [Text]) {
-  claim before current_build(inspection, plan) { were_read(inspection, plan) }
+  claim before current_build(survey) { was_surveyed(survey) }
 
   // It saves the build that it found, with this report's records or with those that it had.
   claim before installer.rewrite_record(_, saved) {
@@ -176,9 +220,7 @@ pub fn done(path: Path, build_word: Str, frame_words: [Text]) {
 
   folder = io.Folder.open_to_edit(path)
   _lock = folder.lock()
-  plan = current_plan(folder)
-  inspection = frames.inspect(folder, frames.take_snapshot(folder), :ignore_hidden)
-  last = current_build(inspection, plan)
+  last = current_build(survey_locked(folder, :ignore_hidden))
   began = arguments.build_number(build_word, last.number)
   receipt = progress.record(last, began, arguments.frames(frame_words, last.plan.frames))
 
@@ -196,35 +238,14 @@ pub fn done(path: Path, build_word: Str, frame_words: [Text]) {
   }
 }
 
-// Looks at the last build without keeping `done` or `build` waiting. Call this before reading the
-// shot, since a plan from before that build would seem to undo it.
-fn peek(folder: io.Folder, hidden: HiddenFiles) -> Inspection {
-  claim if succeeds { frames.was_inspected(result) }
-
-  frames.peek(folder, hidden) catch trouble {
-    _ = current_plan(folder)  // A fault in the shot is reported first.
-    fail trouble
-  }
-}
-
-fn current_plan(folder: io.Folder) -> Plan {
-  claim never uses files except [files.read]
-
-  current = shot.read(folder)
-  _ = current.notes(folder)  // These aren't printed, but `plan` can fail in looking for them.
-  current.plan
-}
-
 // Returns the last build, if the `plan` command would call it up to date.
-fn current_build(take inspection: Inspection, plan: Plan) -> Build {
-  claim if succeeds { is_in_place(inspection, plan) and inspection.last == result }
+fn current_build(take survey: Survey) -> Build {
+  claim if succeeds {
+    is_in_place(survey.inspection, survey.plan) and survey.inspection.last == result
+  }
 
-  if not inspection.is_up_to_date(plan) { fail NotBuilt {} }
-  inspection.last else fail NotBuilt {}
-}
-
-spec fn were_read(inspection: Inspection, plan: Plan) -> Bool {
-  frames.was_inspected(inspection) and last shot.read returned current and current.plan == plan
+  if not survey.inspection.is_up_to_date(survey.plan) { fail NotBuilt {} }
+  survey.inspection.last else fail NotBuilt {}
 }
 
 spec fn is_in_place(inspection: Inspection, plan: Plan) -> Bool {
