@@ -11,7 +11,7 @@ Build is Json { is_saved = true }
 // What's known about the combining of one frame.
 pub data Mark {
   changed_in: Int,         // the latest build that listed it, or a frame that was alike to it
-  combined: Look? = none,  // its record, which is how it looked in the build that it matches
+  combined: Look? = none,  // if it's marked as combined, how it looked in the build that it matches
 }
 
 // `at` is 0 for frame 1. A build with no marks counts as having listed every frame.

@@ -183,15 +183,15 @@ pub fn outstanding(path: Path, frame_words: [Text], may_copy: Bool) -> List<Text
 pub fn done(path: Path, build_word: Str, frame_words: [Text]) {
   claim before current_build(survey) { was_surveyed(survey) }
 
-  // It saves the build that it found, with this report's records or with those that it had.
+  // It saves the build that it found, with this report's marks or with those that it had.
   claim before installer.rewrite_record(_, saved) {
     last current_build returned found
       and saved.number == found.number
       and saved.plan == found.plan
-      and (saved == found or (last progress.record returned taken and saved == taken.build))
+      and (saved == found or (last progress.take_report returned taken and saved == taken.build))
   }
 
-  claim before progress.record(from, began, named) {
+  claim before progress.take_report(from, began, named) {
     last current_build returned found
       and from == found
       and last arguments.build_number returned number
@@ -202,7 +202,7 @@ pub fn done(path: Path, build_word: Str, frame_words: [Text]) {
 
   // It only says what it has saved, and doesn't succeed without saying it.
   claim before output.print(lines) {
-    last progress.record returned taken
+    last progress.take_report returned taken
       and last installer.rewrite_record(_, saved) returned _
       and saved == taken.build
       and report.says_what_was_recorded(lines, taken)
@@ -222,7 +222,7 @@ pub fn done(path: Path, build_word: Str, frame_words: [Text]) {
   _lock = folder.lock()
   last = current_build(survey_locked(folder, :ignore_hidden))
   began = arguments.build_number(build_word, last.number)
-  receipt = progress.record(last, began, arguments.frames(frame_words, last.plan.frames))
+  receipt = progress.take_report(last, began, arguments.frames(frame_words, last.plan.frames))
 
   // If a build was cut short, a power cut could still undo it and take the report along. Someone's
   // file among its leftovers is for the next build to point out.

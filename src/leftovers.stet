@@ -22,8 +22,7 @@ pub fn tidy(shot: io.Folder) {
   clear_staging(shot)
 }
 
-// Makes way for the draft of a new record. `tidy` leaves an old one, if someone's file is beside
-// it.
+// `tidy` leaves an old draft of the record, if someone's file is beside it.
 pub fn remove_old_draft(shot: io.Folder) {
   shot.remove("{staging_folder}/{record_file}", durable: false)
 }

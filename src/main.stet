@@ -77,7 +77,7 @@ claim before io.Folder.rename(_, _, to) {
   to != ".frames.new/.dropped" or last leftovers.list_leftovers returned _
 }
 
-// The only copy of a shot's records is never cleared away. The folder that was set aside is put
+// The only copy of a shot's record is never cleared away. The folder that was set aside is put
 // back, unless it has just been seen to have no record, or the frames folder to have one.
 claim before io.Folder.rename(_, from, to) {
   if from == ".frames.old" and to != "frames" {

@@ -8,7 +8,8 @@ import ./redo
 pub fn is_right(build: Build, at: Size) -> Bool {
   require at < build.plan.frames
 
-  // It has a record, and the `Combine` line wouldn't list it between that build and this one.
+  // It's marked as combined, and the `Combine` line wouldn't list it between the build that it
+  // matches and this one.
   claim if result { build.mark(at).combined is not none }
   claim every matched: Plan {
     if build.mark(at).combined is some(look) and redo.is_look_of(look, matched, at) {
@@ -19,7 +20,7 @@ pub fn is_right(build: Build, at: Size) -> Bool {
   build.mark(at).combined is some(look) and look.will_do_for(redo.look(build.plan, at))
 }
 
-// The build that follows the one that was found, with the records that are still of use.
+// The build that follows the one that was found, with the marks that are still of use.
 pub fn next_build(inspection: Inspection, plan: Plan) -> Build {
   require if inspection.last is some(last) { last.number < Int.max_value() }
 
@@ -71,8 +72,8 @@ fn with_alike_frames(plan: Plan, is_chosen: [Bool]) -> List<Bool> {
   stacks.map(stack => chosen.has(stack))
 }
 
-// A frame keeps its record unless it's new or was mended. It counts as changed by this build if
-// it's listed, or was alike to a frame that is.
+// A frame stays marked as combined unless it's new or was mended. It counts as changed by this
+// build if it's listed, or was alike to a frame that is.
 spec fn is_carried_over(mark: Mark, inspection: Inspection, next: Plan, at: Size) -> Bool {
   last = inspection.last else return mark.combined is none and mark.changed_in == 1
   is_kept = at < last.plan.frames and not is_mended(inspection, at)
@@ -93,11 +94,11 @@ spec fn lists(inspection: Inspection, next: Plan, at: Size) -> Bool {
   at >= next.frames or redo.is_stale(inspection.last?.plan, next, at + 1, is_mended(inspection, at))
 }
 
-// What came of a report, and the last build with its new records.
+// What came of a report, and the last build with its new marks.
 pub data Receipt { recorded: Ranges, turned_away: Ranges, build: Build }
 
 // Takes a report of work that began at the build whose number is `began`.
-pub fn record(last: Build, began: Int, is_reported: [Bool]) -> Receipt {
+pub fn take_report(last: Build, began: Int, is_reported: [Bool]) -> Receipt {
   require is_reported.size == last.plan.frames
 
   claim result.build.number == last.number and result.build.plan == last.plan

@@ -6,7 +6,7 @@ fn first_build(plan: Plan) -> Build { next_build(Inspection { last: none }, plan
 fn Build.then(self, plan: Plan) -> Build { next_build(Inspection { last: self }, plan) }
 
 fn Build.report_all(self, began: Int) -> Receipt {
-  record(self, began, List.filled(@plan.frames, true))
+  take_report(self, began, List.filled(@plan.frames, true))
 }
 
 fn Build.combined(self) -> Build { @report_all(@number).build }
@@ -58,12 +58,13 @@ test "a frame that's accepted matches the last build, and not the one that its w
   expect build.combined().then(plan_of("A 1 2")).rights() == "x."
 }
 
-test "a report leaves the other frames' records alone" {
+test "a report leaves the other frames' marks alone" {
   build = after_builds("A 1 2 3 | A 1 4 5")
-  expect record(build, 1, [false, true, false]).build.then(plan_of("A 1 2 3")).rights() == "x.x"
+  expect take_report(build, 1, [false, true, false]).build.then(plan_of("A 1 2 3")).rights()
+    == "x.x"
 }
 
-test "mending a link removes its frame's record, and casts doubt on frames that were alike" {
+test "mending a link undoes its frame's report, and casts doubt on frames that were alike" {
   plan = plan_of("A 1 1 2")
   broken: List<BrokenLink> = [BrokenLink { name: "A/0001.png", frame: 1 }]
   mended = next_build(Inspection { last: first_build(plan).combined(), broken }, plan)
@@ -71,13 +72,13 @@ test "mending a link removes its frame's record, and casts doubt on frames that 
   expect mended.report_all(1).build.rights() == "..x"
 }
 
-test "a record is compared with the last build's blank picture, whatever came between" {
+test "a combined frame is compared with the last build's blank picture, whatever came between" {
   build = first_build(plan_of("A 1 1; B . 1")).combined()
   expect build.then(plan_of("A 1 1; B . 1", blank: "wider")).rights() == ".x"
   expect build.then(plan_of("A 1 1", blank: "wider")).then(build.plan).rights() == "xx"
 }
 
-test "a build from before there were records has none, and counts as listing every frame" {
+test "a build from before there were marks has none, and counts as listing every frame" {
   older = Build { number: 4, plan: plan_of("A 1 2") }
   build = if each(true, false) { older } else { older.then(plan_of("A 1 2; B . .")) }
   expect build.rights() == ".."

@@ -17,7 +17,7 @@ test "every gap is listed once, with all of its frames" {
 // right.
 fn jobs_for(plan: Plan, combined: Str, asked: Str = "all") -> Text {
   build = progress.next_build(Inspection { last: none }, plan)
-  reported = progress.record(build, 1, combined.bytes.map(sign => sign == 'x')).build
+  reported = progress.take_report(build, 1, combined.bytes.map(sign => sign == 'x')).build
   outstanding(reported, arguments.frames([asked], plan.frames), true)[1..].join("; ")
 }
 

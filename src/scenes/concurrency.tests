@@ -6,7 +6,8 @@ import ../main {
   with_reports, with_shot,
 }
 
-test "two commands at once act as if one ran after the other" with scenarios {
+test "a build that overlaps plan or another build acts as if one ran after the other"
+    with scenarios {
   with_shot(() => {
     expect run_command("build cut").exit_code == 0
     approve_retake()
@@ -19,7 +20,7 @@ test "two reports at once both count" with scenarios {
   with_reports(() => check_concurrent("done cut 2 3", "done cut 1 2", reads: ["todo cut"]))
 }
 
-test "todo and done wait for a build, and a build for them" with scenarios {
+test "a build that overlaps todo or done acts as if one ran after the other" with scenarios {
   with_reports(() => {
     approve_retake()
     other = each("todo cut", "done cut 2 3")

@@ -6,11 +6,11 @@ import ./studio { Batch, Drawing, Event, Frames, Index, Studio, combine, stocked
 data Version { pictures: List<Text>, listed: List<Int> }
 type Job = combine(Int) | duplicate(Int, Int)
 
-// It's written from the ticket. It remembers every build in full, and has the combined pictures,
-// which the program never sees.
+// It follows the rules that README.md gives for `todo` and `done`. It remembers every build in
+// full, and has the combined pictures, which the program never sees.
 data Desk {
   builds: List<Version> = [],
-  records: Map<Int, Int> = Map(),  // the build that each frame matches
+  matched: Map<Int, Int> = Map(),  // the build that each frame matches
   film: Map<Int, Text> = Map(),
   began: Int = 1,
   jobs: List<Job> = [],
@@ -28,7 +28,7 @@ fn Desk.frames(self) -> List<Int> {
 }
 
 fn Desk.is_right(self, frame: Int) -> Bool {
-  @records.get(frame) is some(build) and @picture(build, frame) == @wanted(frame)
+  @matched.get(frame) is some(build) and @picture(build, frame) == @wanted(frame)
 }
 
 fn Desk.build(edit self, studio: Studio, mended: Int? = none) {
@@ -41,7 +41,7 @@ fn Desk.build(edit self, studio: Studio, mended: Int? = none) {
   was = @builds.last()?.pictures else []
   numbers = List.filled_by(max(was.size, now.size), at => at + 1)
   listed = numbers.filter(frame => frame == mended or was.get(frame - 1) != now.get(frame - 1))
-  @records.retain((frame, _) => frame != mended and frame <= now.size)
+  @matched.retain((frame, _) => frame != mended and frame <= now.size)
   @builds.push(Version { pictures: now, listed })
 }
 
@@ -71,9 +71,9 @@ fn Desk.report(edit self) {
   expect frames_after("Changed since build {@began}: ", result.stdout) == changed
   for frame in reported {
     if changed.has(frame) {
-      _ = @records.swap_remove(frame)
+      _ = @matched.swap_remove(frame)
     } else {
-      @records[frame] = @builds.size
+      @matched[frame] = @builds.size
     }
   }
 }

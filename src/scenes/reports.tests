@@ -66,7 +66,7 @@ test "done takes frames off the list, and changes nothing but the record" with s
   })
 }
 
-test "a report from before a retake is turned away, and takes the record with it" with scenarios {
+test "a report from before a retake is turned away, and undoes an earlier one" with scenarios {
   with_shot(() => {
     expect run_command("build cut").exit_code == 0
     approve_retake()
@@ -207,7 +207,7 @@ test "reports outlast a new order of layers, but not a cut that's then put back"
   })
 }
 
-test "the records don't depend on redo.txt, and go with the frames folder" with scenarios {
+test "the reports don't depend on redo.txt, and go with the frames folder" with scenarios {
   with_shot(() => {
     expect run_command("build cut").exit_code == 0
     expect run_command("done cut 1 all").exit_code == 0
@@ -224,7 +224,7 @@ test "the records don't depend on redo.txt, and go with the frames folder" with 
   })
 }
 
-test "a shot that was built before there were records takes reports on its last build"
+test "a shot that was built before there were marks takes reports on its last build"
     with scenarios {
   with_shot(() => {
     write_file("cut/sheet.txt", "frames 1\nlayer A\n1 for 1")
@@ -264,7 +264,8 @@ test "todo and done say to build first if the shot isn't up to date" with scenar
   })
 }
 
-test "todo and done fail wherever plan does, in the same way" with scenarios {
+test "todo and done fail as plan does on a faulty shot, a visible stray or a damaged record"
+    with scenarios {
   with_shot(() => {
     write_file("cut/sheet.txt", "frames 1\nlayer A\nblank for 1")
     remove_from_shot("batches")

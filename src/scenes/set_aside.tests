@@ -206,7 +206,7 @@ test "no report is lost if a killed build's frames folder is made again by hand"
   })
 }
 
-test "records that a crash left aside don't come back after a report" with scenarios {
+test "a record that a crash left aside doesn't come back after a report" with scenarios {
   with_reports(() => {
     record = read_file("cut/frames/.build.json") else panic("it was just built")
     write_file("cut/.frames.old/.build.json", record)
