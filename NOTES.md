@@ -43,9 +43,6 @@ The owner has settled these:
   reason, the exit code is the same.
 - `todo` refuses a bad FRAMES as `done` does. FRAMES doesn't change its first line, and a `Copy`
   line with no target in FRAMES is dropped.
-- Time may grow with the drawings times the lines of approved.txt. With a line for each drawing,
-  57,600 take about half a minute.
-- An edit of frames/redo.txt that's saved during a build may be lost, as that file is the program's.
 
 The rest are the program's own choices.
 
@@ -69,8 +66,6 @@ Frames to combine:
 
 Building:
 - Frame numbers have four digits, and more from 10000 on.
-- There's no limit on a shot's length but memory, and running out ends the program with exit code
-  102.
 - A build prints its changes before it makes them, and `Made build N.` once all is done. If it can't
   print the changes, it builds nothing and exits with 2. Otherwise a closed pipe is a quiet 141.
 - A frames/redo.txt that was removed starts again with the next build. It can be edited between
@@ -94,8 +89,6 @@ Reports:
   back. If the disk fails for that too, the whole report may stay.
 - `done` writes the new record in .frames.new, and first clears what a crashed build left. Someone's
   file there stops a build, but not a report.
-- .frames.new follows its maker's umask. If a crash leaves files there that others may not remove,
-  their `done` and `build` fail until its maker runs either again.
 
 Taking turns:
 - Commands on the same shot wait for a build or a report that's under way, except for `links`. That
