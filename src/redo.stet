@@ -103,8 +103,8 @@ fn has_blank(plan: Plan, at: Size) -> Bool {
 // Whether this frame of the next plan may look different from the last build's.
 pub spec fn is_stale(last: Plan?, next: Plan, frame: Int, has_broken_link: Bool) -> Bool {
   if frame < 1 or frame > next.frames { return false }
-  inspection = last else return true
-  has_broken_link or frame > inspection.frames or not looks_the_same(inspection, next, frame - 1)
+  built = last else return true
+  has_broken_link or frame > built.frames or not looks_the_same(built, next, frame - 1)
 }
 
 // The frame has the same drawings in the same order, and no blank whose picture was edited.
